@@ -1,0 +1,24 @@
+# Notes
+
+## Open questions
+SPEC.md is a short brief. These are the choices that its owner may want to change.
+
+1. **What happens to trades while the view is stale?** A trade may not be lost, but it has a price,
+   and no price may be published. So the trades of whole events are held, and come out with the
+   first publication after the snapshot. If no snapshot comes, they are never published.
+2. **What happens to a trade whose event was cut by a gap?** It's dropped, since publishing it would
+   publish half an event. That includes the first event after a gap, whose start may have been lost.
+3. **Which feed is it?** The brief names no exchange, so the input is a text format of our own, for
+   one instrument. Snapshots and heartbeats take sequence numbers like any other message. A feed
+   with a separate recovery channel has to be merged into one stream first.
+4. **Whose clock cuts the time slices?** The feed's, so that the same input always gives the same
+   output. On a quiet live feed, the last slice waits for the next message or heartbeat.
+
+## Rules that must always hold
+1. If I replay the output, then at each publication I have exactly the true best levels and
+   quantities, including a deeper level once a better one has emptied.
+2. I never see half of an exchange event.
+3. I get every trade of every whole event, once, on its own line and in order.
+4. Once a message is missing, I'm told that the view is stale, and I get no price until a fresh
+   snapshot has arrived in full.
+5. I'm sent only what changed, and the changes within a time slice come combined.
