@@ -6,6 +6,10 @@ pub type Quantity = Int where it > 0
 pub type OrderId = u64
 pub type Side = buy | sell
 
+// A message's place in the feed: its sequence number, and the exchange's time in nanoseconds.
+pub data Stamp { sequence: Unsigned, time: Unsigned }
+pub type Unsigned = Int where it >= 0
+
 pub data Order { side: Side, price: Price, quantity: Quantity }
 
 // The total is wider than a Quantity, so that no number of orders can overflow it.

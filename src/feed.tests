@@ -1,0 +1,44 @@
+fn body_of(line: Str) -> Body? { parse(line)?.body }
+
+test "a line has a stamp, a body and an ending" {
+  expect parse("7 1500 heartbeat end")
+    == Message { stamp: Stamp { sequence: 7, time: 1500 }, body: :heartbeat, ends_event: true }
+  expect parse(" 0\t0  snapshot  more ")
+    == Message { stamp: Stamp { sequence: 0, time: 0 }, body: :snapshot, ends_event: false }
+}
+
+test "each kind of message has its own fields" {
+  expect body_of("1 2 add 3 sell -4.25 5 end")
+    == Body.add(3, Order { side: :sell, price: -4.25, quantity: 5 })
+  expect body_of("1 2 amend 3 0.000000001 5 end") == Body.amend(3, 0.000000001, 5)
+  expect body_of("1 2 fill 3 4.50 5 end") == Body.fill(3, 4.5, 5)
+  expect body_of("1 2 cancel 18446744073709551615 end") == Body.cancel(u64.max_value())
+  expect body_of("1 2 trade 4 5 end") == Body.trade(4, 5)
+}
+
+test "blank lines and comments hold no message" {
+  expect parse(each("", " \t", "# 1 2 snapshot end", "  #")) is none
+}
+
+test "a wrong field is named" {
+  expect parse([0xff]) fails :not_utf8
+  expect parse("{each("-1", "x", "9223372036854775808")} 2 heartbeat end") fails :bad_sequence
+  expect parse("1 2.5 heartbeat end") fails :bad_time
+  expect parse("1 2 delete 3 end") fails :bad_kind
+  expect parse("1 2 cancel 18446744073709551616 end") fails :bad_id
+  expect parse("1 2 add 3 bid 4 5 end") fails :bad_side
+  expect parse("1 2 trade {each("0.0000000001", "9223372037", "nan")} 5 end") fails :bad_price
+  expect parse("1 2 trade 4 {each("0", "-5", "1.5", "end")} end") fails :bad_quantity
+  expect parse("1 2 cancel 3 {each("", "4 end", "end end")}") fails :bad_ending
+}
+
+test "a line that was cut short is never taken for a message" {
+  line = "12 3400 add 56 buy 78.25 900 more"
+  expect parse(line[..each(1..line.size)]) fails _
+}
+
+test "a damaged line is read or refused, without a panic" (position: u8, byte: u8) {
+  var line = copy "12 3400 add 56 buy 78.25 900 more".bytes
+  line[Int(position) % line.size] = byte
+  _ = parse(line) catch _ { none }
+}
