@@ -1,0 +1,117 @@
+// Follows the sequence numbers, and gathers messages into whole exchange events.
+import ./feed { Message }
+import ./market { Unsigned }
+
+// The reasons why a message doesn't carry on from the one before it.
+pub type Break = no_snapshot | gap | restart | unfinished_event
+
+pub type Assembler {
+  pub readonly previous: Message? = none,
+  latest_time: Unsigned = 0,
+  // The start of the current event. It's empty between events, and in one whose start was missed.
+  parts: List<Message> = [],
+  pub readonly received: ProofOnly<List<Message>> = proof_only([]),
+}
+  claim @previous == @received.last()
+  claim every message in @received { message.stamp.time <= @latest_time }
+  claim @parts.size <= @received.size and @parts == @received[@received.size - @parts.size..]
+  claim every start in 0..@received.size {
+    (start == @received.size - @parts.size)
+      == (is_unbroken_from(@received, start) and not @received[@received.size - 1].ends_event)
+  }
+
+pub spec fn follows(earlier: Message, later: Message) -> Bool {
+  later.stamp.sequence == earlier.stamp.sequence + 1
+}
+
+// An event is known to begin at `start`, and the messages from there on are all its own, with none
+// missing. Just after a gap, only a snapshot is known to begin one.
+pub spec fn is_unbroken_from(received: [Message], start: Int) -> Bool {
+  0 <= start < received.size
+    and (received[start].body is :snapshot
+      or (start > 0
+        and received[start - 1].ends_event
+        and follows(received[start - 1], received[start])))
+    and every at in start + 1..received.size {
+      follows(received[at - 1], received[at])
+        and not received[at - 1].ends_event
+        and received[at].body is not :snapshot
+    }
+}
+
+proof fn one_more_message(received: [Message], message: Message, start: Int) {
+  require 0 <= start < received.size
+  claim is_unbroken_from(received + [message], start)
+    == (is_unbroken_from(received, start)
+      and follows(received[received.size - 1], message)
+      and not received[received.size - 1].ends_event
+      and message.body is not :snapshot)
+}
+
+pub fn Assembler.new() -> Assembler {
+  claim result.received.is_empty()
+
+  Assembler {}
+}
+
+// A message with an old number but a new time isn't a repeat: the numbering has started again.
+pub fn Assembler.is_repeat(self, message: Message) -> Bool {
+  @previous is some(previous)
+    and message.stamp.sequence <= previous.stamp.sequence
+    and message.stamp.time <= @latest_time
+}
+
+pub fn Assembler.break_before(self, message: Message) -> Break? {
+  is_snapshot = message.body is :snapshot
+  some(previous) = @previous else return if is_snapshot { none } else { :no_snapshot }
+  step = message.stamp.sequence - previous.stamp.sequence
+  if step > 1 { return :gap }
+  if step < 1 { return :restart }
+  if is_snapshot and not previous.ends_event { :unfinished_event } else { none }
+}
+
+pub fn Assembler.is_inside_event(self) -> Bool {
+  @previous is some(previous) and not previous.ends_event
+}
+
+// Returns the messages of the event that this one completes, if all of them have arrived.
+pub fn Assembler.add(edit self, message: Message) -> List<Message>? {
+  claim @received == old @received + [message]
+
+  // Only a whole event comes out, and every whole event does.
+  claim if result is some(event) {
+    message.ends_event
+      and is_unbroken_from(@received, @received.size - event.size)
+      and event == @received[@received.size - event.size..]
+  }
+
+  claim every start in 0..@received.size {
+    if message.ends_event and is_unbroken_from(@received, start) {
+      result is some(event) and event == @received[start..]
+    }
+  }
+
+  prove every start in 0..@received.size {
+    is_unbroken_from(@received + [message], start)
+      == (start == @received.size - @parts.size and @break_before(message) is none)
+  } by {
+    one_more_message(@received, message, start)
+  }
+
+  is_continuous = @break_before(message) is none
+  begins_event = message.body is :snapshot or (is_continuous and not @is_inside_event())
+  prove begins_event == is_unbroken_from(@received + [message], @received.size)
+  if not is_continuous { @parts.clear() }
+  if begins_event or not @parts.is_empty() { @parts.push(message) }
+
+  @previous = message
+  @latest_time = max(@latest_time, message.stamp.time)
+  @received = proof_only(@received + [message])
+  prove every start in 0..@received.size {
+    is_unbroken_from(@received, start) == (start == @received.size - @parts.size)
+  } by {
+    cases start == @received.size - 1
+  }
+
+  if message.ends_event and not @parts.is_empty() { replace(edit @parts, []) } else { none }
+}
