@@ -48,9 +48,9 @@ spec fn is_allowed(order: Order?, change: Change) -> Bool {
 }
 
 // What these updates make of the order with this id, if each of them is allowed.
-pub spec fn order_after(orders: Map<OrderId, Order>, id: OrderId, updates: [Update]) -> Order? {
-  last = updates.last() else return orders.get(id)
-  order = order_after(orders, id, updates[..updates.size - 1])
+pub spec fn order_after(start: Order?, id: OrderId, updates: [Update]) -> Order? {
+  last = updates.last() else return start
+  order = order_after(start, id, updates[..updates.size - 1])
   if last.id != id { return order }
 
   match (order, last.change) {
@@ -64,9 +64,16 @@ pub spec fn order_after(orders: Map<OrderId, Order>, id: OrderId, updates: [Upda
   }
 }
 
+pub proof fn updates_compose(start: Order?, id: OrderId, earlier: [Update], later: [Update]) {
+  claim order_after(start, id, earlier + later)
+    == order_after(order_after(start, id, earlier), id, later)
+
+  if later.size > 0 { updates_compose(start, id, earlier, later[..later.size - 1]) }
+}
+
 pub spec fn are_allowed(orders: Map<OrderId, Order>, updates: [Update]) -> Bool {
   every at, update in updates {
-    is_allowed(order_after(orders, update.id, updates[..at]), update.change)
+    is_allowed(order_after(orders.get(update.id), update.id, updates[..at]), update.change)
   }
 }
 
@@ -97,14 +104,16 @@ pub fn Book.apply(edit self, updates: [Update]) {
   claim succeeds == are_allowed(old @orders, updates)
   claim if fails { identical(self, old self) }
   claim if succeeds {
-    every id: OrderId { @orders.get(id) == order_after(old @orders, id, updates) }
+    every id: OrderId {
+      @orders.get(id) == order_after((old @orders).get(id), id, updates)
+    }
   }
 
   var staged = Map<OrderId, Order?>()
   for at, update in updates {
     invariant are_allowed(@orders, updates[..at])
     invariant every id: OrderId {
-      order_after(@orders, id, updates[..at])
+      order_after(@orders.get(id), id, updates[..at])
         == if staged.has(id) { staged[id] } else { @orders.get(id) }
     }
 

@@ -1,4 +1,4 @@
-fn message(line: Str) -> Message { feed.parse(line) else panic("the line is blank") }
+import ./helpers { message }
 
 fn assembler_after(lines: [Str]) -> Assembler {
   var assembler = Assembler.new()

@@ -1,0 +1,66 @@
+// The exchange's book as it stood at the end of an event.
+import ./book { Book, Update }
+import ./events
+import ./feed { Message }
+import ./market { OrderId, Stamp }
+
+pub type Replica {
+  pub readonly book: Book,
+  pub readonly as_of: Stamp,
+  pub readonly applied: ProofOnly<List<Message>>,
+}
+  // It comes from a snapshot and the messages after it, with none missing, up to an event's end.
+  claim is_whole(@applied) and @applied[0].body is :snapshot
+  claim @as_of == @applied[@applied.size - 1].stamp
+  claim every id: OrderId {
+    @book.orders.get(id) == book.order_after(none, id, updates_in(@applied))
+  }
+
+// No message is missing among these, and the last one ends an event.
+pub spec fn is_whole(messages: [Message]) -> Bool {
+  messages.size > 0
+    and messages[messages.size - 1].ends_event
+    and every at in 1..messages.size { events.follows(messages[at - 1], messages[at]) }
+}
+
+spec fn updates_in(messages: [Message]) -> [Update] {
+  messages.filter_map(message => update_of(message))
+}
+
+fn update_of(message: Message) -> Update? {
+  match message.body {
+    :add(id, order) => Update { id, change: :add(order) }
+    :amend(id, price, quantity) => Update { id, change: :amend(price, quantity) }
+    :fill(id, _, quantity) => Update { id, change: :fill(quantity) }
+    :cancel(id) => Update { id, change: :cancel }
+    :snapshot | :trade(_, _) | :heartbeat => none
+  }
+}
+
+// Fails if the snapshot contradicts itself.
+pub fn Replica.of(snapshot: [Message]) -> Replica {
+  proved require is_whole(snapshot) and snapshot[0].body is :snapshot
+  claim if succeeds { result.applied == snapshot }
+
+  var fresh = Book.new()
+  fresh.apply(snapshot.filter_map(message => update_of(message)))
+  Replica { book: fresh, as_of: snapshot[snapshot.size - 1].stamp, applied: proof_only(snapshot) }
+}
+
+// Fails if the event conflicts with the book.
+pub fn Replica.apply(edit self, event: [Message]) {
+  proved require is_whole(event) and event[0].stamp.sequence == @as_of.sequence + 1
+  claim if succeeds { @applied == old @applied + event } else { identical(self, old self) }
+
+  updates = event.filter_map(message => update_of(message))
+  spec earlier = updates_in(@applied)
+  @book.apply(updates)
+  @as_of = event[event.size - 1].stamp
+  @applied = proof_only(@applied + event)
+  prove updates_in(@applied) == earlier + updates
+  prove every id: OrderId {
+    @book.orders.get(id) == book.order_after(none, id, earlier + updates)
+  } by {
+    book.updates_compose(none, id, earlier, updates)
+  }
+}
