@@ -1,0 +1,56 @@
+// What the filter tells its reader, and how that's written.
+import ./book { Conflict }
+import ./events { Break }
+import ./market { Level, Price, Quantity, Side, Stamp }
+
+pub type Output = publication(Publication) | stale(Stamp, Fault)
+pub type Fault = broken(Break) | conflict(Conflict)
+
+pub data Publication {
+  as_of: Stamp,
+  is_first: Bool,  // The reader's view was stale until now.
+  trades: List<Trade>,
+  bids: List<Level>,
+  asks: List<Level>,
+}
+
+pub data Trade { stamp: Stamp, price: Price, quantity: Quantity }
+
+// The levels that a reader has been sent for one side, since it last had to forget them.
+pub spec fn lines_for(outputs: [Output], side: Side) -> [Level] {
+  some(:publication(last)) = outputs.last() else return []
+  lines_for(outputs[..outputs.size - 1], side) + if side == :buy { last.bids } else { last.asks }
+}
+
+pub spec fn trades_sent(outputs: [Output]) -> [Trade] {
+  outputs.flat_map(output => if output is :publication(sent) { sent.trades } else { [] })
+}
+
+pub fn Output.write(self, edit text: Text) {
+  match self {
+    :publication(publication) => publication.write(edit text)
+    :stale(stamp, fault) => text.add("stale {stamp.sequence} {stamp.time} {fault.word()}\n")
+  }
+}
+
+fn Publication.write(self, edit text: Text) {
+  if @is_first { text.add("live\n") }
+  for trade in @trades {
+    price = price_text(trade.price)
+    text.add("trade {trade.stamp.sequence} {trade.stamp.time} {price} {trade.quantity}\n")
+  }
+
+  for level in @bids { text.add("bid {price_text(level.price)} {level.total}\n") }
+  for level in @asks { text.add("ask {price_text(level.price)} {level.total}\n") }
+  text.add("publish {@as_of.sequence} {@as_of.time}\n")
+}
+
+fn Fault.word(self) -> Str {
+  match self {
+    :broken(reason) => reason.name
+    :conflict(reason) => reason.name
+  }
+}
+
+// Each price has one spelling, so a reader can use it as a key without parsing it.
+fn price_text(price: Price) -> Text { price.text().without_trailing_zeros() }
