@@ -17,7 +17,7 @@ spec fn mentions(lines: [Level], price: Price) -> Bool {
   any line in lines { line.price == price }
 }
 
-proof fn later_lines_win(earlier: [Level], later: [Level], price: Price) {
+pub proof fn later_lines_win(earlier: [Level], later: [Level], price: Price) {
   claim replayed(earlier + later, price)
     == if mentions(later, price) { replayed(later, price) } else { replayed(earlier, price) }
 

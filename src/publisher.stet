@@ -1,0 +1,124 @@
+// Remembers what the reader has been sent, and sends it only what's new.
+import ./book
+import ./feed { Message }
+import ./market { Level, Price, Side, Stamp }
+import ./output { Fault, Output, Publication, Trade, lines_for }
+import ./replica { Replica }
+import ./view { replayed }
+
+pub type Publisher {
+  pub readonly depth: Size,
+  // The reader's view. It's empty while the reader takes it to be stale.
+  is_live: Bool = false,
+  bids: List<Level> = [],
+  asks: List<Level> = [],
+  pub readonly held_trades: List<Trade> = [],
+  pub readonly sent: ProofOnly<List<Output>> = proof_only([]),
+}
+  claim is_shown(@sent, :buy, @bids) and is_shown(@sent, :sell, @asks)
+
+// A reader who replays this output has these levels, and no others.
+pub spec fn is_shown(sent: [Output], side: Side, levels: [Level]) -> Bool {
+  market.is_best_first(side, levels)
+    and every level in levels { level.total > 0 }
+    and every price: Price {
+      replayed(lines_for(sent, side), price) == replayed(levels, price)
+    }
+}
+
+pub spec fn trades_in(messages: [Message]) -> [Trade] {
+  messages.filter_map(message => trade_of(message))
+}
+
+fn trade_of(message: Message) -> Trade? {
+  match message.body {
+    :fill(_, price, quantity) | :trade(price, quantity) => Trade {
+      stamp: message.stamp,
+      price,
+      quantity,
+    }
+    :snapshot | :add(_, _) | :amend(_, _, _) | :cancel(_) | :heartbeat => none
+  }
+}
+
+pub fn Publisher.new(depth: Size) -> Publisher {
+  claim result.depth == depth and result.sent.is_empty() and result.held_trades.is_empty()
+
+  Publisher { depth }
+}
+
+// Keeps an event's trades for the next publication.
+pub fn Publisher.hold_trades(edit self, event: [Message]) {
+  claim identical(self, Publisher { ..old self, held_trades: @held_trades })
+  claim @held_trades == old @held_trades + trades_in(event)
+
+  @held_trades.append(event.filter_map(message => trade_of(message)))
+}
+
+// Returns none if the reader already knows all there is to tell.
+pub fn Publisher.publish(edit self, replica: Replica) -> Publication? {
+  claim @depth == old @depth
+  claim @sent == old @sent + if result is some(news) { [Output.publication(news)] } else { [] }
+
+  // Replaying all of the output now gives the true best levels, as of the publication's stamp.
+  claim is_shown(@sent, :buy, @bids)
+    and book.are_true_best(@bids, replica.book.orders, :buy, @depth)
+  claim is_shown(@sent, :sell, @asks)
+    and book.are_true_best(@asks, replica.book.orders, :sell, @depth)
+  claim if result is some(news) { news.as_of == replica.as_of }
+
+  // Every held trade goes out, as it came in.
+  claim @held_trades.is_empty()
+  claim old @held_trades == if result is some(news) { news.trades } else { [] }
+
+  // No level is sent with the total that the reader already has.
+  claim if result is some(news) {
+    every level in news.bids {
+      level.total != replayed(lines_for(old @sent, :buy), level.price)
+    }
+      and every level in news.asks {
+        level.total != replayed(lines_for(old @sent, :sell), level.price)
+      }
+  }
+
+  bids = replica.book.best(:buy, @depth)
+  asks = replica.book.best(:sell, @depth)
+  if @is_live and @held_trades.is_empty() and bids == @bids and asks == @asks { return none }
+
+  news = Publication {
+    as_of: replica.as_of,
+    is_first: not @is_live,
+    trades: replace(edit @held_trades, []),
+    bids: view.changes(:buy, @bids, bids),
+    asks: view.changes(:sell, @asks, asks),
+  }
+
+  prove every price: Price {
+    replayed(lines_for(@sent, :buy) + news.bids, price) == replayed(bids, price)
+      and replayed(lines_for(@sent, :sell) + news.asks, price) == replayed(asks, price)
+  } by {
+    view.later_lines_win(lines_for(@sent, :buy), news.bids, price)
+    view.later_lines_win(@bids, news.bids, price)
+    view.later_lines_win(lines_for(@sent, :sell), news.asks, price)
+    view.later_lines_win(@asks, news.asks, price)
+  }
+
+  @is_live = true
+  @bids = bids
+  @asks = asks
+  @sent = proof_only(@sent + [Output.publication(news)])
+  news
+}
+
+// Tells the reader to forget its levels, so the next publication has them all.
+pub fn Publisher.withdraw(edit self, stamp: Stamp, fault: Fault) -> Output {
+  claim result == :stale(stamp, fault) and @sent == old @sent + [result]
+  claim @depth == old @depth and @held_trades == old @held_trades
+
+  notice = Output.stale(stamp, fault)
+  @is_live = false
+  @bids.clear()
+  @asks.clear()
+  @sent = proof_only(@sent + [notice])
+  notice
+}

@@ -1,0 +1,43 @@
+import ./helpers { messages }
+
+fn two_bids() -> Replica {
+  Replica.of(messages(["1 0 snapshot more", "2 0 add 1 buy 10 5 more", "3 0 add 2 buy 9 1 end"]))
+}
+
+// Returns a publisher of the best level, which has sent its first publication.
+fn started(replica: Replica) -> Publisher {
+  var publisher = Publisher.new(1)
+  expect publisher.publish(replica)?.bids == [Level { price: 10, total: 5 }]
+  publisher
+}
+
+test "a change below the best levels isn't published, until a better level empties" {
+  var replica = two_bids(), publisher = started(replica)
+  replica.apply(messages(["4 0 amend 2 9 8 end"]))
+  expect publisher.publish(replica) is none
+
+  replica.apply(messages(["5 0 cancel 1 end"]))
+  expect publisher.publish(replica)?.bids
+    == [Level { price: 10, total: 0 }, Level { price: 9, total: 8 }]
+}
+
+test "equal trades stay apart, and go out once even if no level changed" {
+  replica = two_bids()
+  var publisher = started(replica)
+  publisher.hold_trades(messages(["4 0 trade 10 2 more", "5 0 trade 10 2 end"]))
+  expect publisher.publish(replica)?.trades.size == 2
+  expect publisher.publish(replica) is none
+}
+
+test "after a withdrawal, every level is sent again" {
+  replica = two_bids()
+  var publisher = started(replica)
+  _ = publisher.withdraw(Stamp { sequence: 9, time: 0 }, :broken(:gap))
+  news = publisher.publish(replica) else panic("nothing was published")
+  expect news.is_first and news.bids == [Level { price: 10, total: 5 }]
+}
+
+test "even an empty book is announced" {
+  var publisher = Publisher.new(1)
+  expect publisher.publish(Replica.of(messages(["1 0 snapshot end"])))?.is_first == true
+}
