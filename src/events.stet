@@ -1,6 +1,6 @@
 // Follows the sequence numbers, and gathers messages into whole exchange events.
 import ./feed { Message }
-import ./market { Unsigned }
+import ./market { Stamp, Unsigned }
 
 // The reasons why a message doesn't carry on from the one before it.
 pub type Break = no_snapshot | gap | restart | unfinished_event
@@ -74,9 +74,28 @@ pub fn Assembler.is_inside_event(self) -> Bool {
   @previous is some(previous) and not previous.ends_event
 }
 
+// An event ended at this stamp, and all that has come since is the start of the next.
+pub spec fn Assembler.is_unbroken_since(self, stamp: Stamp) -> Bool {
+  @previous is some(previous)
+    and if @parts.is_empty() {
+      previous.ends_event and previous.stamp == stamp
+    } else {
+      @parts[0].stamp.sequence == stamp.sequence + 1
+    }
+}
+
+// The whole event that this message would complete, or an empty list if there's none.
+pub spec fn Assembler.event_ended_by(self, message: Message) -> [Message] {
+  all = @received + [message]
+  start = range_list(0, all.size).find_where(at => is_unbroken_from(all, at)) else return []
+  if message.ends_event { all[start..] } else { [] }
+}
+
 // Returns the messages of the event that this one completes, if all of them have arrived.
 pub fn Assembler.add(edit self, message: Message) -> List<Message>? {
   claim @received == old @received + [message]
+
+  claim (result else []) == (old self).event_ended_by(message)
 
   // Only a whole event comes out, and every whole event does.
   claim if result is some(event) {
@@ -112,6 +131,15 @@ pub fn Assembler.add(edit self, message: Message) -> List<Message>? {
   } by {
     cases start == @received.size - 1
   }
+
+  spec first = range_list(0, @received.size).find_where(at => is_unbroken_from(@received, at))
+  prove if not @parts.is_empty() { is_unbroken_from(@received, @received.size - @parts.size) }
+  prove if not @parts.is_empty() {
+    range_list(0, @received.size)[@received.size - @parts.size] == @received.size - @parts.size
+  }
+
+  prove if first is some(at) { at == @received.size - @parts.size }
+  prove (first is none) == @parts.is_empty()
 
   if message.ends_event and not @parts.is_empty() { replace(edit @parts, []) } else { none }
 }

@@ -1,0 +1,129 @@
+// Decides when to publish, and when the view is stale.
+import ./events { Assembler }
+import ./feed { Message }
+import ./market { Stamp }
+import ./output { Fault, Output, trades_sent }
+import ./publisher { Publisher, trades_in }
+import ./replica { Replica, is_whole }
+
+pub type Filter {
+  slice: Duration,
+  assembler: Assembler,
+  // This is none while the view is stale, and nothing can be published without it.
+  replica: Replica?,
+  publisher: Publisher,
+}
+  // The replica has every message since its snapshot, but for those of an unfinished event.
+  claim if @replica is some(current) { @assembler.is_unbroken_since(current.as_of) }
+
+// With a slice of 0, each event is published as soon as it ends.
+pub fn Filter.new(depth: Size, slice: Duration) -> Filter {
+  Filter { slice, assembler: Assembler.new(), replica: none, publisher: Publisher.new(depth) }
+}
+
+pub fn Filter.is_stale(self) -> Bool { @replica is none }
+pub fn Filter.is_inside_event(self) -> Bool { @assembler.is_inside_event() }
+pub fn Filter.held_trade_count(self) -> Size { @publisher.held_trades.size }
+
+// Slices are cut at multiples of their length, on the feed's own clock.
+fn share_a_slice(slice: Duration, first: Stamp, second: Stamp) -> Bool {
+  micros = slice.micros()
+  micros > 0 and first.time / 1000 / micros == second.time / 1000 / micros
+}
+
+// Takes the feed's next message, and returns what the reader should be told now.
+pub fn Filter.accept(edit self, message: Message) -> List<Output> {
+  spec is_new = not (old @assembler).is_repeat(message)
+  spec whole_event = (old @assembler).event_ended_by(message)
+
+  // The output that the publisher's claims speak of is exactly what's returned.
+  claim @publisher.sent == old @publisher.sent + result
+
+  // The trades of each whole event are sent or held, once and in order, and no others are.
+  claim trades_sent(result) + @publisher.held_trades
+    == old @publisher.held_trades + if is_new { trades_in(whole_event) } else { [] }
+
+  // A missing sequence number always makes the view stale, unless a whole snapshot comes with it.
+  claim if old @assembler.previous is some(previous)
+      and message.stamp.sequence > previous.stamp.sequence + 1 {
+    result.has(:stale(message.stamp, :broken(:gap)))
+      and (@is_stale() or (message.body is :snapshot and message.ends_event))
+  }
+
+  // It then stays stale, and no price is published, until the end of a whole snapshot that's new.
+  claim if (old self).is_stale() and not (is_new and whole_event.first()?.body is some(:snapshot)) {
+    @is_stale() and every output in result { output is :stale(_, _) }
+  }
+
+  // Within a slice nothing is published, unless the view goes stale.
+  claim if old @assembler.previous is some(previous)
+      and share_a_slice(@slice, previous.stamp, message.stamp) {
+    result.is_empty() or result.last() is some(:stale(_, _))
+  }
+
+  var outputs = List<Output>()
+  if @assembler.is_repeat(message) { return outputs }
+
+  // Any other slice closes this one, so that one wild time can't hold up all later publications.
+  if @assembler.previous is some(previous)
+      and not share_a_slice(@slice, previous.stamp, message.stamp) {
+    publish(edit @publisher, @replica, edit outputs)
+  }
+
+  if @assembler.break_before(message) is some(reason) {
+    go_stale(edit @publisher, edit @replica, message.stamp, :broken(reason), edit outputs)
+  }
+
+  event = @assembler.add(message) else return outputs
+  apply(edit @replica, event) catch conflict {
+    go_stale(edit @publisher, edit @replica, message.stamp, :conflict(conflict), edit outputs)
+  }
+
+  // Trades don't depend on the book, so they're kept even while it's stale.
+  @publisher.hold_trades(event)
+  if @slice == 0s { publish(edit @publisher, @replica, edit outputs) }
+  outputs
+}
+
+// Publishes the last slice, at the end of the input.
+pub fn Filter.finish(edit self) -> List<Output> {
+  claim @publisher.sent == old @publisher.sent + result
+  claim trades_sent(result) + @publisher.held_trades == old @publisher.held_trades
+  claim if @is_stale() { result.is_empty() } else { @publisher.held_trades.is_empty() }
+
+  var outputs = List<Output>()
+  publish(edit @publisher, @replica, edit outputs)
+  outputs
+}
+
+fn apply(edit replica: Replica?, event: [Message]) {
+  proved require is_whole(event)
+  proved require if replica is some(current) and event[0].body is not :snapshot {
+    event[0].stamp.sequence == current.as_of.sequence + 1
+  }
+
+  if event[0].body is :snapshot {
+    replica = Replica.of(event)
+  } else if edit replica is some(current) {
+    current.apply(event)
+  }
+}
+
+fn publish(edit publisher: Publisher, replica: Replica?, edit outputs: List<Output>) {
+  if replica is some(current) and publisher.publish(current) is some(news) {
+    outputs.push(:publication(news))
+  }
+}
+
+// The events before the fault are sound, so they're published first.
+fn go_stale(
+  edit publisher: Publisher,
+  edit replica: Replica?,
+  stamp: Stamp,
+  fault: Fault,
+  edit outputs: List<Output>,
+) {
+  publish(edit publisher, replica, edit outputs)
+  outputs.push(publisher.withdraw(stamp, fault))
+  replica = none
+}

@@ -1,0 +1,128 @@
+import ./helpers { message }
+
+// Returns what each line brings out, and then what the end of the input does.
+fn replies(slice: Duration, lines: [Str]) -> List<Text> {
+  var filter = Filter.new(2, slice)
+  lines.map(line => text_of(filter.accept(message(line)))) + [text_of(filter.finish())]
+}
+
+fn text_of(outputs: [Output]) -> Text {
+  var text = ""
+  for output in outputs { output.write(edit text) }
+  text.trim().replace("\n", "; ")
+}
+
+// Each step has a line of input, and what it should bring out.
+fn expect_steps(slice: Duration, steps: [(Str, Str)], at_end: Str = "") {
+  expect replies(slice, steps.map(step => step.0))
+    == steps.map(step => Text(step.1)) + [Text(at_end)]
+}
+
+test "with no slice, each event is published as it ends" {
+  expect_steps(0s, [
+    ("1 0 snapshot end", "live; publish 1 0"),
+    ("2 0 add 1 buy 10 5 more", ""),
+    ("3 0 add 2 sell 11 1 end", "bid 10 5; ask 11 1; publish 3 0"),
+    ("4 0 heartbeat end", ""),
+    ("5 0 fill 2 11 1 more", ""),
+  ])
+}
+
+test "changes within a slice are combined, and its trades aren't" {
+  expect_steps(
+    1us,
+    [
+      ("1 0 snapshot end", ""),
+      ("2 1000 add 1 buy 10 5 end", "live; publish 1 0"),
+      ("3 1001 add 2 buy 11 5 end", ""),
+      ("4 1002 cancel 2 end", ""),
+      ("5 1999 fill 1 10 1 end", ""),
+      ("6 1999 fill 1 10 1 end", ""),
+      ("7 2000 cancel 1 end", "trade 5 1999 10 1; trade 6 1999 10 1; bid 10 3; publish 6 1999"),
+    ],
+    at_end: "bid 10 0; publish 7 2000",
+  )
+}
+
+test "an event that crosses into the next slice goes wholly with that one" {
+  expect_steps(
+    1us,
+    [
+      ("1 0 snapshot more", ""),
+      ("2 0 add 1 buy 10 5 end", ""),
+      ("3 999 fill 1 10 5 more", ""),
+      ("4 1000 add 2 sell 10 1 end", "live; bid 10 5; publish 2 0"),
+    ],
+    at_end: "trade 3 999 10 5; bid 10 0; ask 10 1; publish 4 1000",
+  )
+}
+
+test "a time far in the future doesn't hold up later slices" {
+  expect_steps(1us, [
+    ("1 9223372036854775807 snapshot end", ""),
+    ("2 0 add 1 buy 10 5 end", "live; publish 1 9223372036854775807"),
+    ("3 1000 heartbeat end", "bid 10 5; publish 2 0"),
+  ])
+}
+
+test "a gap silences prices until a snapshot, which brings the trades of whole events" {
+  expect_steps(
+    1s,
+    [
+      ("1 0 snapshot more", ""),
+      ("2 0 add 1 buy 10 5 end", ""),
+      ("3 0 fill 1 10 1 more", ""),
+      ("5 0 fill 1 10 2 end", "live; bid 10 5; publish 2 0; stale 5 0 gap"),
+      ("6 1000000000 fill 7 12 3 end", ""),
+      ("7 2000000000 snapshot more", ""),
+      ("8 3000000000 add 1 buy 10 5 end", ""),
+    ],
+    at_end: "live; trade 6 1000000000 12 3; bid 10 5; publish 8 3000000000",
+  )
+}
+
+test "a snapshot that's old, incomplete or contradictory doesn't end the silence" {
+  expect_steps(0s, [
+    ("1 0 snapshot end", "live; publish 1 0"),
+    ("3 0 heartbeat end", "stale 3 0 gap"),
+    ("1 0 snapshot end", ""),
+    ("4 0 snapshot more", ""),
+    ("6 0 add 1 buy 10 5 end", "stale 6 0 gap"),
+    ("7 0 snapshot more", ""),
+    ("8 0 cancel 1 end", "stale 8 0 unknown_order"),
+  ])
+}
+
+test "a conflict makes the view stale, and loses no trade" {
+  expect_steps(
+    1s,
+    [
+      ("1 0 snapshot more", ""),
+      ("2 0 add 1 buy 10 5 end", ""),
+      ("3 0 fill 1 10 2 more", ""),
+      ("4 0 fill 1 10 4 end", "live; bid 10 5; publish 2 0; stale 4 0 overfill"),
+      ("5 0 snapshot end", ""),
+    ],
+    at_end: "live; trade 3 0 10 2; trade 4 0 10 4; publish 5 0",
+  )
+}
+
+test "a snapshot of a live view brings out only the differences" {
+  expect_steps(0s, [
+    ("1 0 snapshot more", ""),
+    ("2 0 add 1 buy 10 5 more", ""),
+    ("3 0 add 2 sell 11 5 end", "live; bid 10 5; ask 11 5; publish 3 0"),
+    ("4 0 snapshot more", ""),
+    ("5 0 add 9 buy 10 5 end", "ask 11 0; publish 5 0"),
+  ])
+}
+
+test "a repeat is ignored, and a restart of the numbering isn't" {
+  expect_steps(0s, [
+    ("7 5 heartbeat end", "stale 7 5 no_snapshot"),
+    ("8 5 snapshot end", "live; publish 8 5"),
+    ("9 6 trade 10 1 end", "trade 9 6 10 1; publish 9 6"),
+    ("9 6 trade 10 1 end", ""),
+    ("1 7 snapshot end", "stale 1 7 restart; live; publish 1 7"),
+  ])
+}
