@@ -1,6 +1,6 @@
 // The live orders, and their totals by price.
 import ./ladder { Ladder }
-import ./market { Level, Order, OrderId, Price, Quantity, Side }
+import ./market { Depth, Level, Order, OrderId, Price, Quantity, Side }
 
 pub type Change = add(Order) | amend(Price, Quantity) | fill(Quantity) | cancel
 pub data Update { id: OrderId, change: Change }
@@ -154,7 +154,7 @@ fn Book.set(edit self, id: OrderId, order: Order?) {
   }
 }
 
-pub fn Book.best(self, side: Side, depth: Size) -> List<Level> {
+pub fn Book.best(self, side: Side, depth: Depth) -> List<Level> {
   claim are_true_best(result, @orders, side, depth)
 
   match side {

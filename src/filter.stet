@@ -1,7 +1,7 @@
 // Decides when to publish, and when the view is stale.
 import ./events { Assembler }
 import ./feed { Message }
-import ./market { Stamp }
+import ./market { Depth, Stamp }
 import ./output { Fault, Output, trades_sent }
 import ./publisher { Publisher, trades_in }
 import ./replica { Replica, is_whole }
@@ -17,7 +17,7 @@ pub type Filter {
   claim if @replica is some(current) { @assembler.is_unbroken_since(current.as_of) }
 
 // With a slice of 0, each event is published as soon as it ends.
-pub fn Filter.new(depth: Size, slice: Duration) -> Filter {
+pub fn Filter.new(depth: Depth, slice: Duration) -> Filter {
   Filter { slice, assembler: Assembler.new(), replica: none, publisher: Publisher.new(depth) }
 }
 

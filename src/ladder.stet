@@ -1,6 +1,6 @@
 // The total quantity at each price, on one side of the market.
 import sorted
-import ./market { Level, Price, Side }
+import ./market { Depth, Level, Price, Side }
 
 // The levels are keyed by `rank`, so the best comes first on either side.
 pub type Ladder { pub readonly side: Side, levels: sorted.SortedMap<Int, Level> }
@@ -45,7 +45,7 @@ pub fn Ladder.adjust(edit self, price: Price, change: Int) {
 }
 
 // Returns the best `depth` levels, or all of them if there are fewer, with the best first.
-pub fn Ladder.best(self, depth: Size) -> List<Level> {
+pub fn Ladder.best(self, depth: Depth) -> List<Level> {
   claim result.size <= depth
   claim every level in result { level.total > 0 and level.total == @total_at(level.price) }
   claim market.is_best_first(@side, result)

@@ -4,7 +4,7 @@ fn ladder_of(side: Side, prices: [Price]) -> Ladder {
   ladder
 }
 
-fn Ladder.best_prices(self, depth: Size) -> List<Price> { @best(depth).map(level => level.price) }
+fn Ladder.best_prices(self, depth: Depth) -> List<Price> { @best(depth).map(level => level.price) }
 
 test "the highest bids and the lowest asks come first" {
   expect ladder_of(:buy, [9.5, -1, 10, 0]).best_prices(3) == [10, 9.5, 0]

@@ -6,6 +6,9 @@ pub type Quantity = Int where it > 0
 pub type OrderId = u64
 pub type Side = buy | sell
 
+// How many levels of a side are published.
+pub type Depth = Int where it >= 1
+
 // A message's place in the feed: its sequence number, and the exchange's time in nanoseconds.
 pub data Stamp { sequence: Unsigned, time: Unsigned }
 pub type Unsigned = Int where it >= 0

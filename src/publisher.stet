@@ -1,13 +1,13 @@
 // Remembers what the reader has been sent, and sends it only what's new.
 import ./book
 import ./feed { Message }
-import ./market { Level, Price, Side, Stamp }
+import ./market { Depth, Level, Price, Side, Stamp }
 import ./output { Fault, Output, Publication, Trade, lines_for }
 import ./replica { Replica }
 import ./view { replayed }
 
 pub type Publisher {
-  pub readonly depth: Size,
+  pub readonly depth: Depth,
   // The reader's view. It's empty while the reader takes it to be stale.
   is_live: Bool = false,
   bids: List<Level> = [],
@@ -41,7 +41,7 @@ fn trade_of(message: Message) -> Trade? {
   }
 }
 
-pub fn Publisher.new(depth: Size) -> Publisher {
+pub fn Publisher.new(depth: Depth) -> Publisher {
   claim result.depth == depth and result.sent.is_empty() and result.held_trades.is_empty()
 
   Publisher { depth }
