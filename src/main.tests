@@ -1,5 +1,6 @@
 // These tests run the real main on a simulated machine.
 import server/scenarios { CommandResult, becomes_true, run_command, start_command }
+import ./exchange { View }
 
 const small_feed: Str = """
   # A book with two bids.
@@ -95,5 +96,82 @@ test "a reader that goes away ends the tool with 141" with scenarios {
     process = start_command("feed")
     process.close_output()
     expect process.wait_for_exit(1m) == 141
+  })
+}
+
+// What a reader makes of the output, going by README.md.
+data Replay {
+  // The view after each publication, by sequence number.
+  views: Map<Int, View> = Map(),
+  trades: List<Text> = [],
+  gaps: List<Int> = [],
+}
+
+fn number(word: Str) -> Int { word.to_int() else panic("{word} isn't a number") }
+
+fn replay(stdout: Str) -> Replay {
+  var replay = Replay {}, view = View(), is_live = false, news = Set<Text>()
+  for line in stdout.lines() {
+    words = line.words().list()
+    if words[0] != "stale" { expect is_live == (line != "live") }
+
+    // No publication is empty, has a price twice, or is cut off by a stale line.
+    expect match words {
+      ["stale", ..] => news.is_empty()
+      ["publish", ..] => not news.is_empty()
+      else => news.add(words.first_items(2).join(" "))
+    }
+
+    match words {
+      ["live"] => is_live = true
+      ["trade", ..] => replay.trades.push(line)
+      ["bid" | "ask", price, total] => {
+        key = "{words[0]} {price}"
+        expect number(total) != (view.get(key) else 0)
+        if total == "0" { view.swap_remove(key) } else { view[key] = number(total) }
+      }
+      ["publish", sequence, _] => {
+        expect replay.views.put(number(sequence), view) is none
+        news.clear()
+      }
+      ["stale", sequence, _, "gap"] => {
+        replay.gaps.push(number(sequence))
+        view.clear()
+        is_live = false
+      }
+      else => panic("unexpected output: {line}")
+    }
+  }
+
+  expect news.is_empty()
+  replay
+}
+
+type SmallDepth = Int where 1 <= it <= 7
+type SliceMicros = Int where 0 <= it <= 5
+
+test "the output replays to the exchange's own best levels and trades" (
+  seed: Int,
+  depth: SmallDepth,
+  micros: SliceMicros,
+) with scenarios {
+  session = exchange.session(seed, depth, micros * 1000)
+  with_tool(() => {
+    result = run_command("--depth {depth} --slice {micros}us", input: session.feed)
+    expect result.exit_code == 0 and result.stderr == ""
+
+    replayed = replay(result.stdout)
+    expect replayed.trades == session.trades
+    expect replayed.gaps == session.gaps
+    expect replayed.views.all((sequence, _) => session.due.has(sequence))
+
+    // Where a publication was due and none came, the reader's view has to be right already.
+    var view: View? = none, previous = 0
+    for sequence, truth in session.due {
+      if session.gaps.any(gap => previous < gap <= sequence) { view = none }
+      if replayed.views.get(sequence) is some(published) { view = published }
+      expect view == truth
+      previous = sequence
+    }
   })
 }
