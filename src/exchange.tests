@@ -13,6 +13,7 @@ pub data Session {
   trades: List<Text> = [],
   // The sequence numbers that came straight after a loss.
   gaps: List<Int> = [],
+  repeat_count: Int = 0,
 }
 
 type Resting { id: Int, is_buy: Bool, price: Int, quantity: Int }
@@ -148,7 +149,11 @@ fn Exchange.send(edit self, rest: Str, may_lose: Bool) -> Bool {
   @was_lost = false
   @delivered_time = @time
   @delivered.push("{@sequence} {@time} {rest}")
-  if @rng.below(20) == 0 { @delivered.push(@delivered[@rng.below(@delivered.size)]) }
+  if @rng.below(20) == 0 {
+    @delivered.push(@delivered[@rng.below(@delivered.size)])
+    @session.repeat_count += 1
+  }
+
   true
 }
 

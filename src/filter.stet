@@ -12,6 +12,7 @@ pub type Filter {
   // This is none while the view is stale, and nothing can be published without it.
   replica: Replica?,
   publisher: Publisher,
+  pub readonly repeat_count: Int = 0,
 }
   // The replica has every message since its snapshot, but for those of an unfinished event.
   claim if @replica is some(current) { @assembler.is_unbroken_since(current.as_of) }
@@ -62,7 +63,10 @@ pub fn Filter.accept(edit self, message: Message) -> List<Output> {
   }
 
   var outputs = List<Output>()
-  if @assembler.is_repeat(message) { return outputs }
+  if @assembler.is_repeat(message) {
+    @repeat_count += 1
+    return outputs
+  }
 
   // Any other slice closes this one, so that one wild time can't hold up all later publications.
   if @assembler.previous is some(previous)

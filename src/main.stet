@@ -51,6 +51,10 @@ fn run(options: Options, write: fn([u8]) fails io.Error) -> u8 {
 }
 
 fn warn_of_unpublished(filter: Filter) {
+  if filter.repeat_count > 0 {
+    Log.line("toplevels: messages ignored as repeated or late: {filter.repeat_count}")
+  }
+
   if filter.is_inside_event() {
     Log.line("toplevels: the input ended inside an event, which wasn't published")
   }

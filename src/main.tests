@@ -79,6 +79,16 @@ test "what the end of the input leaves unpublished is reported" with scenarios {
   })
 }
 
+test "a message that comes late doesn't mend its gap, and is counted" with scenarios {
+  with_tool(() => {
+    expect run_command("", input: "1 0 snapshot end\n3 0 heartbeat end\n2 0 trade 10 1 end\n")
+      == CommandResult {
+        stdout: "live\npublish 1 0\nstale 3 0 gap\n",
+        stderr: "toplevels: messages ignored as repeated or late: 1\n",
+      }
+  })
+}
+
 test "a live feed is answered as it arrives" with scenarios {
   with_tool(() => {
     process = start_command("--slice 1us")
@@ -158,7 +168,9 @@ test "the output replays to the exchange's own best levels and trades" (
   session = exchange.session(seed, depth, micros * 1000)
   with_tool(() => {
     result = run_command("--depth {depth} --slice {micros}us", input: session.feed)
-    expect result.exit_code == 0 and result.stderr == ""
+    warning = "toplevels: messages ignored as repeated or late: {session.repeat_count}\n"
+    expect result.exit_code == 0
+    expect result.stderr == if session.repeat_count == 0 { "" } else { warning }
 
     replayed = replay(result.stdout)
     expect replayed.trades == session.trades
