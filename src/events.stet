@@ -84,6 +84,12 @@ pub spec fn Assembler.is_unbroken_since(self, stamp: Stamp) -> Bool {
     }
 }
 
+// These are the latest messages received, but for the start of the current event.
+pub spec fn Assembler.has_just_had(self, messages: [Message]) -> Bool {
+  count = messages.size + @parts.size
+  count <= @received.size and @received[@received.size - count..] == messages + @parts
+}
+
 // The whole event that this message would complete, or an empty list if there's none.
 pub spec fn Assembler.event_ended_by(self, message: Message) -> [Message] {
   all = @received + [message]

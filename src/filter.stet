@@ -16,9 +16,12 @@ pub type Filter {
 }
   // The replica has every message since its snapshot, but for those of an unfinished event.
   claim if @replica is some(current) { @assembler.is_unbroken_since(current.as_of) }
+  claim if @replica is some(current) { @assembler.has_just_had(current.applied) }
 
 // With a slice of 0, each event is published as soon as it ends.
 pub fn Filter.new(depth: Depth, slice: Duration) -> Filter {
+  claim result.is_stale() and result.publisher.depth == depth
+
   Filter { slice, assembler: Assembler.new(), replica: none, publisher: Publisher.new(depth) }
 }
 
@@ -36,6 +39,9 @@ fn share_a_slice(slice: Duration, first: Stamp, second: Stamp) -> Bool {
 pub fn Filter.accept(edit self, message: Message) -> List<Output> {
   spec is_new = not (old @assembler).is_repeat(message)
   spec whole_event = (old @assembler).event_ended_by(message)
+
+  claim @assembler.received == old @assembler.received + if is_new { [message] } else { [] }
+  claim @publisher.depth == old @publisher.depth
 
   // The output that the publisher's claims speak of is exactly what's returned.
   claim @publisher.sent == old @publisher.sent + result

@@ -1,6 +1,8 @@
 // toplevels [FILE] [--depth N] [--slice DURATION]
 //
 // Reads an order-by-order feed, and writes the changes to its best price levels as they happen.
+must only panic explicitly
+
 import cli
 import io
 import ./feed
