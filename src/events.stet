@@ -39,15 +39,6 @@ pub spec fn is_unbroken_from(received: [Message], start: Int) -> Bool {
     }
 }
 
-proof fn one_more_message(received: [Message], message: Message, start: Int) {
-  require 0 <= start < received.size
-  claim is_unbroken_from(received + [message], start)
-    == (is_unbroken_from(received, start)
-      and follows(received[received.size - 1], message)
-      and not received[received.size - 1].ends_event
-      and message.body is not :snapshot)
-}
-
 pub fn Assembler.new() -> Assembler {
   claim result.received.is_empty()
 
@@ -100,7 +91,6 @@ pub spec fn Assembler.event_ended_by(self, message: Message) -> [Message] {
 // Returns the messages of the event that this one completes, if all of them have arrived.
 pub fn Assembler.add(edit self, message: Message) -> List<Message>? {
   claim @received == old @received + [message]
-
   claim (result else []) == (old self).event_ended_by(message)
 
   // Only a whole event comes out, and every whole event does.
@@ -116,36 +106,25 @@ pub fn Assembler.add(edit self, message: Message) -> List<Message>? {
     }
   }
 
+  // Of the earlier messages, only the first of the parts can still begin an unbroken event.
   prove every start in 0..@received.size {
     is_unbroken_from(@received + [message], start)
       == (start == @received.size - @parts.size and @break_before(message) is none)
-  } by {
-    one_more_message(@received, message, start)
   }
 
   is_continuous = @break_before(message) is none
   begins_event = message.body is :snapshot or (is_continuous and not @is_inside_event())
-  prove begins_event == is_unbroken_from(@received + [message], @received.size)
   if not is_continuous { @parts.clear() }
   if begins_event or not @parts.is_empty() { @parts.push(message) }
 
   @previous = message
   @latest_time = max(@latest_time, message.stamp.time)
   @received = proof_only(@received + [message])
-  prove every start in 0..@received.size {
-    is_unbroken_from(@received, start) == (start == @received.size - @parts.size)
-  } by {
-    cases start == @received.size - 1
-  }
 
-  spec first = range_list(0, @received.size).find_where(at => is_unbroken_from(@received, at))
-  prove if not @parts.is_empty() { is_unbroken_from(@received, @received.size - @parts.size) }
+  // This points the prover to the place where `event_ended_by` finds the event's start.
   prove if not @parts.is_empty() {
     range_list(0, @received.size)[@received.size - @parts.size] == @received.size - @parts.size
   }
-
-  prove if first is some(at) { at == @received.size - @parts.size }
-  prove (first is none) == @parts.is_empty()
 
   if message.ends_event and not @parts.is_empty() { replace(edit @parts, []) } else { none }
 }

@@ -57,7 +57,6 @@ pub fn Replica.apply(edit self, event: [Message]) {
   @book.apply(updates)
   @as_of = event[event.size - 1].stamp
   @applied = proof_only(@applied + event)
-  prove updates_in(@applied) == earlier + updates
   prove every id: OrderId {
     @book.orders.get(id) == book.order_after(none, id, earlier + updates)
   } by {

@@ -46,14 +46,11 @@ pub fn changes(side: Side, shown: [Level], current: [Level]) -> List<Level> {
 
   var changed = List<Level>(), shown_at = 0, current_at = 0
   while shown_at < shown.size or current_at < current.size {
-    invariant 0 <= shown_at <= shown.size and 0 <= current_at <= current.size
     invariant are_ahead(side, shown[..shown_at], current, current_at)
     invariant are_ahead(side, current[..current_at], shown, shown_at)
     invariant are_ahead(side, changed, shown, shown_at)
     invariant are_ahead(side, changed, current, current_at)
-    invariant is_best_first(side, changed)
     invariant every change in changed { change.total == replayed(current, change.price) }
-    invariant every change in changed { change.total != replayed(shown, change.price) }
     invariant every level in shown[..shown_at] {
       mentions(changed, level.price) or level.total == replayed(current, level.price)
     }
