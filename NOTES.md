@@ -22,3 +22,24 @@ SPEC.md is a short brief. These are the choices that its owner may want to chang
 4. Once a message is missing, I'm told that the view is stale, and I get no price until a fresh
    snapshot has arrived in full.
 5. I'm sent only what changed, and the changes within a time slice come combined.
+
+## Other rules
+- A message is ignored as repeated or late if its number isn't above the last one's, and its time
+  isn't after the latest seen. So a late message never mends a gap, a late trade is dropped, and an
+  old snapshot isn't fresh. An old number with a newer time is a `restart`.
+- Slices are cut at multiples of their length, which is a whole number of microseconds. An event
+  goes with the slice of its last message. A time that goes backward is accepted.
+- When the view goes stale, the whole events before the fault are published first.
+- Every fault gets a `stale` line, even if the view is stale already.
+- An event that contradicts the book changes no level, but its trades are held like any others.
+- A slice with no trade and no change to the best levels has no publication, unless it ends a stale
+  spell.
+- A snapshot of a live view brings out only the differences.
+- A publication has trades, then bids, then asks, with the best price first. Prices have no trailing
+  zeros.
+- A crossed book is published as it is, as in an auction.
+- An order's id may be used again once the order has gone.
+- A line that can't be read doesn't make the view stale by itself. The gap that it leaves does.
+- At the end of the input, standard error tells of ignored messages, an unfinished event and trades
+  that are still held. None of those changes the exit code.
+- Nothing limits the number of orders, the size of an event or the number of held trades but memory.

@@ -29,6 +29,31 @@ test "the feed comes from a file or standard input" with scenarios {
   })
 }
 
+const example_feed: [u8] = embed "../examples/feed.txt"
+
+test "the example in README.md" with scenarios {
+  with_tool(() => {
+    result = run_command("--depth 1 --slice 1us", input: example_feed)
+    expect result.exit_code == 0
+    expect result.stdout.lines() == [
+      "live",
+      "bid 100.25 10",
+      "ask 100.5 20",
+      "publish 4 0",
+      "trade 5 1200 100.25 4",
+      "trade 6 1200 100.25 6",
+      "bid 100.25 0",
+      "bid 100 30",
+      "publish 8 1400",
+      "stale 10 2500 gap",
+      "live",
+      "bid 100 25",
+      "ask 100.5 15",
+      "publish 13 3000",
+    ]
+  })
+}
+
 test "the depth and the slice can be chosen" with scenarios {
   with_tool(() => {
     expect run_command("feed --depth 1 --slice 1s")
