@@ -5,16 +5,10 @@ import random
 // Each side's totals by price, under keys such as "bid 3".
 pub type View = Map<Text, Int>
 
-pub data Session {
-  feed: Text = "",
-  // The true best levels at each event's end where a publication is due, by sequence number.
-  due: Map<Int, View> = Map(),
-  // The trades of the events that arrived whole.
-  trades: List<Text> = [],
-  // The sequence numbers that came straight after a loss.
-  gaps: List<Int> = [],
-  repeat_count: Int = 0,
-}
+// What a reader learns at a `publish` or a `stale` line, which is the first field of each.
+pub type Notice = published(line: Text, trades: List<Text>, view: View) | stale(line: Text)
+
+pub data Session { feed: Text = "", notices: List<Notice> = [], repeat_count: Int = 0 }
 
 type Resting { id: Int, is_buy: Bool, price: Int, quantity: Int }
 
@@ -29,7 +23,10 @@ type Exchange {
   delivered_time: Int = 0,
   was_lost: Bool = false,
   // The latest event's end that a reader can know the book at, or none while it's stale.
-  known: (Int, View)? = none,
+  known: (Text, View)? = none,
+  // What the reader was last shown, and the trades of whole events that it's still owed.
+  shown: View? = none,
+  owed_trades: List<Text> = [],
   session: Session = Session {},
 }
 
@@ -125,8 +122,8 @@ fn Exchange.send_event(edit self, bodies: [Text], may_lose: Bool) {
   }
 
   if not is_whole { return }
-  @session.trades.append(trades)
-  if is_snapshot or @known is not none { @known = (@sequence, @best_levels()) }
+  @owed_trades.append(trades)
+  if is_snapshot or @known is not none { @known = ("{@sequence} {@time}", @best_levels()) }
   if @slice_nanos == 0 { @mark_due() }
 }
 
@@ -140,11 +137,7 @@ fn Exchange.send(edit self, rest: Str, may_lose: Bool) -> Bool {
   }
 
   if @slice_nanos > 0 and @time / @slice_nanos > @delivered_time / @slice_nanos { @mark_due() }
-  if @was_lost {
-    @mark_due()
-    @known = none
-    @session.gaps.push(@sequence)
-  }
+  if @was_lost { @mark_stale("gap") }
 
   @was_lost = false
   @delivered_time = @time
@@ -157,6 +150,17 @@ fn Exchange.send(edit self, rest: Str, may_lose: Bool) -> Bool {
   true
 }
 
+// A publication has to come now, unless it would tell the reader nothing.
 fn Exchange.mark_due(edit self) {
-  if @known is some((sequence, view)) { @session.due[sequence] = view }
+  some((stamp, view)) = @known else return
+  if @shown == view and @owed_trades.is_empty() { return }
+  @session.notices.push(:published("publish {stamp}", replace(edit @owed_trades, []), view))
+  @shown = view
+}
+
+fn Exchange.mark_stale(edit self, reason: Str) {
+  @mark_due()
+  @session.notices.push(:stale("stale {@sequence} {@time} {reason}"))
+  @known = none
+  @shown = none
 }

@@ -1,6 +1,6 @@
 // These tests run the real main on a simulated machine.
 import server/scenarios { CommandResult, becomes_true, run_command, start_command }
-import ./exchange { View }
+import ./exchange { Notice, View }
 
 const small_feed: Str = """
   # A book with two bids.
@@ -134,18 +134,12 @@ test "a reader that goes away ends the tool with 141" with scenarios {
   })
 }
 
-// What a reader makes of the output, going by README.md.
-data Replay {
-  // The view after each publication, by sequence number.
-  views: Map<Int, View> = Map(),
-  trades: List<Text> = [],
-  gaps: List<Int> = [],
-}
-
 fn number(word: Str) -> Int { word.to_int() else panic("{word} isn't a number") }
 
-fn replay(stdout: Str) -> Replay {
-  var replay = Replay {}, view = View(), is_live = false, news = Set<Text>()
+// What a reader makes of the output, going by README.md.
+fn replay(stdout: Str) -> List<Notice> {
+  var notices = List<Notice>(), trades = List<Text>()
+  var view = View(), is_live = false, news = Set<Text>()
   for line in stdout.lines() {
     words = line.words().list()
     if words[0] != "stale" { expect is_live == (line != "live") }
@@ -159,18 +153,18 @@ fn replay(stdout: Str) -> Replay {
 
     match words {
       ["live"] => is_live = true
-      ["trade", ..] => replay.trades.push(line)
+      ["trade", ..] => trades.push(line)
       ["bid" | "ask", price, total] => {
         key = "{words[0]} {price}"
         expect number(total) != (view.get(key) else 0)
         if total == "0" { view.swap_remove(key) } else { view[key] = number(total) }
       }
-      ["publish", sequence, _] => {
-        expect replay.views.put(number(sequence), view) is none
+      ["publish", ..] => {
+        notices.push(:published(line, replace(edit trades, []), view))
         news.clear()
       }
-      ["stale", sequence, _, "gap"] => {
-        replay.gaps.push(number(sequence))
+      ["stale", ..] => {
+        notices.push(:stale(line))
         view.clear()
         is_live = false
       }
@@ -179,7 +173,7 @@ fn replay(stdout: Str) -> Replay {
   }
 
   expect news.is_empty()
-  replay
+  notices
 }
 
 type SmallDepth = Int where 1 <= it <= 7
@@ -196,19 +190,6 @@ test "the output replays to the exchange's own best levels and trades" (
     warning = "toplevels: messages ignored as repeated or late: {session.repeat_count}\n"
     expect result.exit_code == 0
     expect result.stderr == if session.repeat_count == 0 { "" } else { warning }
-
-    replayed = replay(result.stdout)
-    expect replayed.trades == session.trades
-    expect replayed.gaps == session.gaps
-    expect replayed.views.all((sequence, _) => session.due.has(sequence))
-
-    // Where a publication was due and none came, the reader's view has to be right already.
-    var view: View? = none, previous = 0
-    for sequence, truth in session.due {
-      if session.gaps.any(gap => previous < gap <= sequence) { view = none }
-      if replayed.views.get(sequence) is some(published) { view = published }
-      expect view == truth
-      previous = sequence
-    }
+    expect replay(result.stdout) == session.notices
   })
 }
