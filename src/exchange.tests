@@ -1,4 +1,4 @@
-// A made-up exchange on a lossy line, which knows what a reader of its feed should end up with.
+// A made-up exchange on a faulty line, which knows what a reader of its feed should end up with.
 // It's written from the spec, and shares no code with the program.
 import random
 
@@ -8,8 +8,15 @@ pub type View = Map<Text, Int>
 // What a reader learns at a `publish` or a `stale` line, which is the first field of each.
 pub type Notice = published(line: Text, trades: List<Text>, view: View) | stale(line: Text)
 
-pub data Session { feed: Text = "", notices: List<Notice> = [], repeat_count: Int = 0 }
+pub data Session {
+  lines: List<Text> = [],
+  notices: List<Notice> = [],
+  // The numbers of the lines that were cut short.
+  unreadable: List<Int> = [],
+  ignored_count: Int = 0,
+}
 
+type Sent { sequence: Int, time: Int, line: Text }
 type Resting { id: Int, is_buy: Bool, price: Int, quantity: Int }
 
 type Exchange {
@@ -19,8 +26,9 @@ type Exchange {
   orders: List<Resting> = [],
   sequence: Int = 0,
   time: Int = 0,
-  delivered: List<Text> = [],
-  delivered_time: Int = 0,
+  delivered: List<Sent> = [],
+  delayed: List<Sent> = [],
+  latest_delivered_time: Int = 0,
   was_lost: Bool = false,
   // The latest event's end that a reader can know the book at, or none while it's stale.
   known: (Text, View)? = none,
@@ -47,7 +55,7 @@ pub fn session(seed: Int, depth: Int, slice_nanos: Int) -> Session {
 
   exchange.send_event(exchange.snapshot(), may_lose: false)
   exchange.mark_due()
-  Session { ..exchange.session, feed: exchange.delivered.join("\n") }
+  exchange.session
 }
 
 fn Resting.addition(self) -> Text {
@@ -127,27 +135,66 @@ fn Exchange.send_event(edit self, bodies: [Text], may_lose: Bool) {
   if @slice_nanos == 0 { @mark_due() }
 }
 
-// Returns false if the message was lost. One that arrives may be followed by a repeat of another.
+// Returns false if the message didn't arrive in its turn.
 fn Exchange.send(edit self, rest: Str, may_lose: Bool) -> Bool {
   @sequence += 1
-  @time += @rng.below(3) * 100
-  if may_lose and @rng.below(50) == 0 {
-    @was_lost = true
+  @tick()
+  sent = Sent { sequence: @sequence, time: @time, line: "{@sequence} {@time} {rest}" }
+  if may_lose and @one_in(50) {
+    @mislay(sent)
     return false
   }
 
-  if @slice_nanos > 0 and @time / @slice_nanos > @delivered_time / @slice_nanos { @mark_due() }
-  if @was_lost { @mark_stale("gap") }
+  if @one_in(1000) { @cut_short(sent) }  // A good copy follows, so this leaves no gap.
+  @deliver(sent)
+  if @one_in(20) { @deliver_stray(@delivered[@rng.below(@delivered.size)]) }
+  if @one_in(3) { @deliver_late() }
+  true
+}
 
-  @was_lost = false
-  @delivered_time = @time
-  @delivered.push("{@sequence} {@time} {rest}")
-  if @rng.below(20) == 0 {
-    @delivered.push(@delivered[@rng.below(@delivered.size)])
-    @session.repeat_count += 1
+fn Exchange.one_in(edit self, odds: Int) -> Bool { @rng.below(odds) == 0 }
+
+// The clock often stands still, and now and then jumps either way.
+fn Exchange.tick(edit self) {
+  step = if @one_in(20) { @rng.below(6001) - 3000 } else { @rng.below(3) * 100 }
+  @time = max(@time + step, 0)
+}
+
+// The message is delayed, damaged or simply lost.
+fn Exchange.mislay(edit self, sent: Sent) {
+  @was_lost = true
+  if @one_in(2) { @delayed.push(sent) } else if @one_in(3) { @cut_short(sent) }
+}
+
+fn Exchange.cut_short(edit self, sent: Sent) {
+  @session.lines.push(sent.line[..sent.line.size - 1 - @rng.below(4)])
+  @session.unreadable.push(@session.lines.size)
+}
+
+fn Exchange.deliver(edit self, sent: Sent) {
+  if @slice_nanos > 0
+      and @delivered.last() is some(last)
+      and sent.time / @slice_nanos != last.time / @slice_nanos {
+    @mark_due()
   }
 
-  true
+  if @was_lost { @mark_stale("gap") }
+  @was_lost = false
+  @latest_delivered_time = max(@latest_delivered_time, sent.time)
+  @delivered.push(sent)
+  @session.lines.push(sent.line)
+}
+
+// A message that's out of its turn should change nothing.
+fn Exchange.deliver_stray(edit self, sent: Sent) {
+  @session.lines.push(sent.line)
+  @session.ignored_count += 1
+}
+
+// A late message with the newest time yet can't be told from a restart, so that one waits longer.
+fn Exchange.deliver_late(edit self) {
+  at = @delayed.find_where(sent => sent.time <= @latest_delivered_time) else return
+  @deliver_stray(@delayed.remove(at))
 }
 
 // A publication has to come now, unless it would tell the reader nothing.

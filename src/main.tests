@@ -1,6 +1,6 @@
 // These tests run the real main on a simulated machine.
 import server/scenarios { CommandResult, becomes_true, run_command, start_command }
-import ./exchange { Notice, View }
+import ./exchange { Notice, Session, View }
 
 const small_feed: Str = """
   # A book with two bids.
@@ -176,6 +176,16 @@ fn replay(stdout: Str) -> List<Notice> {
   notices
 }
 
+fn warnings(session: Session) -> List<Text> {
+  var lines =
+    session.unreadable.map(at => "line {at}: expected the line to finish with end or more")
+  if session.ignored_count > 0 {
+    lines.push("messages ignored as repeated or late: {session.ignored_count}")
+  }
+
+  lines.map(line => "toplevels: {line}")
+}
+
 type SmallDepth = Int where 1 <= it <= 7
 type SliceMicros = Int where 0 <= it <= 5
 
@@ -186,10 +196,9 @@ test "the output replays to the exchange's own best levels and trades" (
 ) with scenarios {
   session = exchange.session(seed, depth, micros * 1000)
   with_tool(() => {
-    result = run_command("--depth {depth} --slice {micros}us", input: session.feed)
-    warning = "toplevels: messages ignored as repeated or late: {session.repeat_count}\n"
-    expect result.exit_code == 0
-    expect result.stderr == if session.repeat_count == 0 { "" } else { warning }
+    result = run_command("--depth {depth} --slice {micros}us", input: session.lines.join("\n"))
+    expect result.exit_code == if session.unreadable.is_empty() { 0 } else { 1 }
+    expect result.stderr.lines().map(line => Text(line)) == warnings(session)
     expect replay(result.stdout) == session.notices
   })
 }
