@@ -14,8 +14,13 @@ pub data Session {
   // The numbers of the lines that were cut short.
   unreadable: List<Int> = [],
   ignored_count: Int = 0,
+  is_inside_event: Bool = false,
+  // The trades of whole events that the reader hasn't had yet.
+  owed_trades: List<Text> = [],
 }
 
+// If the event contradicts the book, `conflict` is the reason that the reader should be given.
+type Event { bodies: List<Text> = [], conflict: Text? = none, is_finished: Bool }
 type Sent { sequence: Int, time: Int, line: Text }
 type Resting { id: Int, is_buy: Bool, price: Int, quantity: Int }
 
@@ -32,30 +37,55 @@ type Exchange {
   was_lost: Bool = false,
   // The latest event's end that a reader can know the book at, or none while it's stale.
   known: (Text, View)? = none,
-  // What the reader was last shown, and the trades of whole events that it's still owed.
+  // What the reader was last shown.
   shown: View? = none,
-  owed_trades: List<Text> = [],
   session: Session = Session {},
 }
 
-// The feed begins and ends with a snapshot that arrives whole.
 pub fn session(seed: Int, depth: Int, slice_nanos: Int) -> Session {
   var exchange = Exchange { rng: random.new(seed), depth, slice_nanos }
-  exchange.send_event(exchange.snapshot(), may_lose: false)
-  for _ in 0..150 {
-    var bodies = List<Text>()
-    if exchange.rng.below(10) == 0 {
-      bodies = exchange.snapshot()
-    } else {
-      for _ in 0..=exchange.rng.below(3) { bodies.push(exchange.act()) }
-    }
-
-    exchange.send_event(bodies, may_lose: true)
+  var is_snapshot = not exchange.one_in(4)
+  for _ in 0..200 {
+    event = exchange.next_event(is_snapshot)
+    exchange.send_event(event)
+    is_snapshot = not event.is_finished or exchange.one_in(6)
   }
 
-  exchange.send_event(exchange.snapshot(), may_lose: false)
   exchange.mark_due()
   exchange.session
+}
+
+fn Exchange.next_event(edit self, is_snapshot: Bool) -> Event {
+  var event = Event { is_finished: not @one_in(40) }
+  if is_snapshot {
+    event.bodies = @snapshot()
+  } else {
+    for _ in 0..@rng.below(3) { event.bodies.push(@act()) }
+  }
+
+  if @one_in(30) {
+    // An event may contradict the book twice, and then the first reason counts.
+    for _ in 0..=@rng.below(2) {
+      (body, reason) = @contradiction()
+      event.bodies.push(body)
+      if event.conflict is none { event.conflict = reason }
+    }
+  }
+
+  if event.bodies.is_empty() or (not is_snapshot and @one_in(2)) { event.bodies.push(@act()) }
+  event
+}
+
+// Returns a message that can't be true of the book, and the reason why.
+fn Exchange.contradiction(edit self) -> (Text, Text) {
+  id = @rng.below(12)
+  at = @orders.find_where(order => order.id == id) else {
+    bodies = ["amend {id} 1 1", "fill {id} 1 1", "cancel {id}"]
+    return (bodies[@rng.below(3)], "unknown_order")
+  }
+
+  if @one_in(2) { return (@orders[at].addition(), "duplicate_order") }
+  ("fill {id} 1 {@orders[at].quantity + 1}", "overfill")
 }
 
 fn Resting.addition(self) -> Text {
@@ -116,11 +146,11 @@ fn Exchange.best_levels(self) -> View {
   view
 }
 
-fn Exchange.send_event(edit self, bodies: [Text], may_lose: Bool) {
-  is_snapshot = bodies[0] == "snapshot"
-  var is_whole = is_snapshot or not @was_lost, trades = List<Text>()
-  for at, body in bodies {
-    if not @send("{body} {if at == bodies.size - 1 { "end" } else { "more" }}", may_lose) {
+fn Exchange.send_event(edit self, event: Event) {
+  is_snapshot = event.bodies[0] == "snapshot"
+  var is_whole = is_snapshot or not (@was_lost or @delivered.is_empty()), trades = List<Text>()
+  for at, body in event.bodies {
+    if not @send(body, ends_event: event.is_finished and at == event.bodies.size - 1) {
       is_whole = false
     }
 
@@ -129,18 +159,26 @@ fn Exchange.send_event(edit self, bodies: [Text], may_lose: Bool) {
     }
   }
 
-  if not is_whole { return }
-  @owed_trades.append(trades)
-  if is_snapshot or @known is not none { @known = ("{@sequence} {@time}", @best_levels()) }
+  if not (is_whole and event.is_finished) { return }
+  if is_snapshot or @known is not none {
+    if event.conflict is some(reason) {
+      @mark_stale(reason)
+    } else {
+      @known = ("{@sequence} {@time}", @best_levels())
+    }
+  }
+
+  @session.owed_trades.append(trades)
   if @slice_nanos == 0 { @mark_due() }
 }
 
 // Returns false if the message didn't arrive in its turn.
-fn Exchange.send(edit self, rest: Str, may_lose: Bool) -> Bool {
+fn Exchange.send(edit self, body: Str, ends_event: Bool) -> Bool {
   @sequence += 1
   @tick()
-  sent = Sent { sequence: @sequence, time: @time, line: "{@sequence} {@time} {rest}" }
-  if may_lose and @one_in(50) {
+  line = "{@sequence} {@time} {body} {if ends_event { "end" } else { "more" }}"
+  sent = Sent { sequence: @sequence, time: @time, line }
+  if @one_in(50) {
     @mislay(sent)
     return false
   }
@@ -178,11 +216,22 @@ fn Exchange.deliver(edit self, sent: Sent) {
     @mark_due()
   }
 
-  if @was_lost { @mark_stale("gap") }
+  if @break_before(sent) is some(reason) { @mark_stale(reason) }
   @was_lost = false
   @latest_delivered_time = max(@latest_delivered_time, sent.time)
   @delivered.push(sent)
   @session.lines.push(sent.line)
+  @session.is_inside_event = sent.line.ends_with("more")
+}
+
+fn Exchange.break_before(self, sent: Sent) -> Text? {
+  is_snapshot = sent.line.contains("snapshot")
+  if @delivered.is_empty() {
+    return if is_snapshot { none } else { "no_snapshot" }
+  }
+
+  if @was_lost { return "gap" }
+  if is_snapshot and @session.is_inside_event { "unfinished_event" } else { none }
 }
 
 // A message that's out of its turn should change nothing.
@@ -200,8 +249,8 @@ fn Exchange.deliver_late(edit self) {
 // A publication has to come now, unless it would tell the reader nothing.
 fn Exchange.mark_due(edit self) {
   some((stamp, view)) = @known else return
-  if @shown == view and @owed_trades.is_empty() { return }
-  @session.notices.push(:published("publish {stamp}", replace(edit @owed_trades, []), view))
+  if @shown == view and @session.owed_trades.is_empty() { return }
+  @session.notices.push(:published("publish {stamp}", replace(edit @session.owed_trades, []), view))
   @shown = view
 }
 
@@ -210,4 +259,22 @@ fn Exchange.mark_stale(edit self, reason: Str) {
   @session.notices.push(:stale("stale {@sequence} {@time} {reason}"))
   @known = none
   @shown = none
+}
+
+test "the exchange draws every kind of fault, and still has plenty to publish" {
+  sessions = List.filled_by(10, seed => session(seed, 3, 1000))
+  var reasons = Set<Text>(), publication_count = 0
+  for drawn in sessions {
+    for notice in drawn.notices {
+      match notice {
+        :stale(line) => reasons.add(line.words().list()[3])
+        :published(_, _, _) => publication_count += 1
+      }
+    }
+  }
+
+  expect reasons.keys().sorted()
+    == ["duplicate_order", "gap", "no_snapshot", "overfill", "unfinished_event", "unknown_order"]
+  expect publication_count > 300
+  expect sessions.any(drawn => drawn.ignored_count > 0 and not drawn.unreadable.is_empty())
 }

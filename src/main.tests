@@ -183,6 +183,14 @@ fn warnings(session: Session) -> List<Text> {
     lines.push("messages ignored as repeated or late: {session.ignored_count}")
   }
 
+  if session.is_inside_event {
+    lines.push("the input ended inside an event, which wasn't published")
+  }
+
+  if not session.owed_trades.is_empty() {
+    lines.push("the input ended while stale, with trades unpublished: {session.owed_trades.size}")
+  }
+
   lines.map(line => "toplevels: {line}")
 }
 
