@@ -27,6 +27,8 @@ SPEC.md is a short brief. These are the choices that its owner may want to chang
 - A message is ignored as repeated or late if its number isn't above the last one's, and its time
   isn't after the latest seen. So a late message never mends a gap, a late trade is dropped, and an
   old snapshot isn't fresh. An old number with a newer time is a `restart`.
+- After such a restart, a message is also ignored if neither its number nor its time is beyond those
+  seen before the restart. But the message with the very next number is never ignored.
 - Slices are cut at multiples of their length, which is a whole number of microseconds. An event
   goes with the slice of its last message. A time that goes backward is accepted.
 - When the view goes stale, the whole events before the fault are published first.

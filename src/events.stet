@@ -1,19 +1,21 @@
 // Follows the sequence numbers, and gathers messages into whole exchange events.
 import ./feed { Message }
-import ./market { Stamp, Unsigned }
+import ./market { Stamp }
 
 // The reasons why a message doesn't carry on from the one before it.
 pub type Break = no_snapshot | gap | restart | unfinished_event
 
 pub type Assembler {
   pub readonly previous: Message? = none,
-  latest_time: Unsigned = 0,
+  // The highest number and the latest time so far, and what they were before the last restart.
+  peak: Stamp = Stamp { sequence: 0, time: 0 },
+  peak_before_restart: Stamp? = none,
   // The start of the current event. It's empty between events, and in one whose start was missed.
   parts: List<Message> = [],
   pub readonly received: ProofOnly<List<Message>> = proof_only([]),
 }
   claim @previous == @received.last()
-  claim every message in @received { message.stamp.time <= @latest_time }
+  claim every message in @received { message.stamp.time <= @peak.time }
   claim @parts.size <= @received.size and @parts == @received[@received.size - @parts.size..]
   claim every start in 0..@received.size {
     (start == @received.size - @parts.size)
@@ -47,9 +49,14 @@ pub fn Assembler.new() -> Assembler {
 
 // A message with an old number but a new time isn't a repeat: the numbering has started again.
 pub fn Assembler.is_repeat(self, message: Message) -> Bool {
-  @previous is some(previous)
-    and message.stamp.sequence <= previous.stamp.sequence
-    and message.stamp.time <= @latest_time
+  some(previous) = @previous else return false
+  step = message.stamp.sequence - previous.stamp.sequence
+  if step == 1 { return false }
+  @predates_restart(message.stamp) or (step <= 0 and message.stamp.time <= @peak.time)
+}
+
+fn Assembler.predates_restart(self, stamp: Stamp) -> Bool {
+  @peak_before_restart is some(peak) and stamp.sequence <= peak.sequence and stamp.time <= peak.time
 }
 
 pub fn Assembler.break_before(self, message: Message) -> Break? {
@@ -112,13 +119,16 @@ pub fn Assembler.add(edit self, message: Message) -> List<Message>? {
       == (start == @received.size - @parts.size and @break_before(message) is none)
   }
 
-  is_continuous = @break_before(message) is none
+  reason = @break_before(message)
+  is_continuous = reason is none
   begins_event = message.body is :snapshot or (is_continuous and not @is_inside_event())
   if not is_continuous { @parts.clear() }
   if begins_event or not @parts.is_empty() { @parts.push(message) }
 
+  stamp = message.stamp
+  if reason == :restart and stamp.time > @peak.time { @peak_before_restart = @peak }
+  @peak = Stamp { sequence: max(@peak.sequence, stamp.sequence), time: max(@peak.time, stamp.time) }
   @previous = message
-  @latest_time = max(@latest_time, message.stamp.time)
   @received = proof_only(@received + [message])
 
   // This points the prover to the place where `event_ended_by` finds the event's start.

@@ -35,6 +35,9 @@ type Exchange {
   delayed: List<Sent> = [],
   latest_delivered_time: Int = 0,
   was_lost: Bool = false,
+  // The numbering has begun again, and the reader has yet to find out.
+  is_restarting: Bool = false,
+  restart_time: Int = 0,
   // The latest event's end that a reader can know the book at, or none while it's stale.
   known: (Text, View)? = none,
   // What the reader was last shown.
@@ -46,6 +49,7 @@ pub fn session(seed: Int, depth: Int, slice_nanos: Int) -> Session {
   var exchange = Exchange { rng: random.new(seed), depth, slice_nanos }
   var is_snapshot = not exchange.one_in(4)
   for _ in 0..200 {
+    if exchange.one_in(50) { exchange.restart() }
     event = exchange.next_event(is_snapshot)
     exchange.send_event(event)
     is_snapshot = not event.is_finished or exchange.one_in(6)
@@ -53,6 +57,17 @@ pub fn session(seed: Int, depth: Int, slice_nanos: Int) -> Session {
 
   exchange.mark_due()
   exchange.session
+}
+
+fn Exchange.restart(edit self) {
+  last = @delivered.last() else return
+  @sequence = 0
+  @is_restarting = true
+  @restart_time = @latest_delivered_time + 1
+
+  // Any other late message of the old numbering couldn't be told from a gap in the new one.
+  latest = @latest_delivered_time
+  @delayed.retain(sent => sent.sequence <= last.sequence and sent.time <= latest)
 }
 
 fn Exchange.next_event(edit self, is_snapshot: Bool) -> Event {
@@ -148,7 +163,8 @@ fn Exchange.best_levels(self) -> View {
 
 fn Exchange.send_event(edit self, event: Event) {
   is_snapshot = event.bodies[0] == "snapshot"
-  var is_whole = is_snapshot or not (@was_lost or @delivered.is_empty()), trades = List<Text>()
+  var is_whole = is_snapshot or not (@was_lost or @is_restarting or @delivered.is_empty())
+  var trades = List<Text>()
   for at, body in event.bodies {
     if not @send(body, ends_event: event.is_finished and at == event.bodies.size - 1) {
       is_whole = false
@@ -178,7 +194,10 @@ fn Exchange.send(edit self, body: Str, ends_event: Bool) -> Bool {
   @tick()
   line = "{@sequence} {@time} {body} {if ends_event { "end" } else { "more" }}"
   sent = Sent { sequence: @sequence, time: @time, line }
-  if @one_in(50) {
+
+  // A restart would leave no trace if every message were lost, up to the number last delivered.
+  may_lose = not (@is_restarting and @delivered.last()?.sequence == @sequence)
+  if may_lose and @one_in(50) {
     @mislay(sent)
     return false
   }
@@ -195,7 +214,9 @@ fn Exchange.one_in(edit self, odds: Int) -> Bool { @rng.below(odds) == 0 }
 // The clock often stands still, and now and then jumps either way.
 fn Exchange.tick(edit self) {
   step = if @one_in(20) { @rng.below(6001) - 3000 } else { @rng.below(3) * 100 }
-  @time = max(@time + step, 0)
+
+  // Straight after a loss, a time from before the restart couldn't be told from a late message's.
+  @time = max(@time + step, if @was_lost or @is_restarting { @restart_time } else { 0 })
 }
 
 // The message is delayed, damaged or simply lost.
@@ -218,6 +239,7 @@ fn Exchange.deliver(edit self, sent: Sent) {
 
   if @break_before(sent) is some(reason) { @mark_stale(reason) }
   @was_lost = false
+  @is_restarting = false
   @latest_delivered_time = max(@latest_delivered_time, sent.time)
   @delivered.push(sent)
   @session.lines.push(sent.line)
@@ -230,12 +252,15 @@ fn Exchange.break_before(self, sent: Sent) -> Text? {
     return if is_snapshot { none } else { "no_snapshot" }
   }
 
+  if @is_restarting { return "restart" }
   if @was_lost { return "gap" }
   if is_snapshot and @session.is_inside_event { "unfinished_event" } else { none }
 }
 
 // A message that's out of its turn should change nothing.
 fn Exchange.deliver_stray(edit self, sent: Sent) {
+  // One from an earlier numbering that has the very next number couldn't be told from the real one.
+  if sent.sequence == @sequence + 1 { return }
   @session.lines.push(sent.line)
   @session.ignored_count += 1
 }
@@ -273,8 +298,10 @@ test "the exchange draws every kind of fault, and still has plenty to publish" {
     }
   }
 
-  expect reasons.keys().sorted()
-    == ["duplicate_order", "gap", "no_snapshot", "overfill", "unfinished_event", "unknown_order"]
+  expect reasons.keys().sorted() == [
+    "duplicate_order", "gap", "no_snapshot", "overfill", "restart", "unfinished_event",
+    "unknown_order",
+  ]
   expect publication_count > 300
   expect sessions.any(drawn => drawn.ignored_count > 0 and not drawn.unreadable.is_empty())
 }

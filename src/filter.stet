@@ -51,7 +51,8 @@ pub fn Filter.accept(edit self, message: Message) -> List<Output> {
     == old @publisher.held_trades + if is_new { trades_in(whole_event) } else { [] }
 
   // A missing sequence number always makes the view stale, unless a whole snapshot comes with it.
-  claim if old @assembler.previous is some(previous)
+  claim if is_new
+      and old @assembler.previous is some(previous)
       and message.stamp.sequence > previous.stamp.sequence + 1 {
     result.has(:stale(message.stamp, :broken(:gap)))
       and (@is_stale() or (message.body is :snapshot and message.ends_event))

@@ -126,3 +126,26 @@ test "a repeat is ignored, and a restart of the numbering isn't" {
     ("1 7 snapshot end", "stale 1 7 restart; live; publish 1 7"),
   ])
 }
+
+test "repeats from before a restart bring back neither its book nor its trades" {
+  expect_steps(0s, [
+    ("7 10 snapshot more", ""),
+    ("8 10 add 1 buy 10 5 end", "live; bid 10 5; publish 8 10"),
+    ("9 11 fill 1 10 1 end", "trade 9 11 10 1; bid 10 4; publish 9 11"),
+    ("1 20 snapshot end", "stale 1 20 restart; live; publish 1 20"),
+    ("7 10 snapshot more", ""),
+    ("8 10 add 1 buy 10 5 end", ""),
+    ("9 11 fill 1 10 1 end", ""),
+    ("2 5 add 1 sell 12 1 end", "ask 12 1; publish 2 5"),
+  ])
+}
+
+test "after a restart, a gap shows once the number or the time passes the old numbering's" {
+  stamp = each("10 11", "4 12")
+  expect_steps(0s, [
+    ("9 11 snapshot end", "live; publish 9 11"),
+    ("1 20 snapshot end", "stale 1 20 restart; live; publish 1 20"),
+    ("3 11 add 1 buy 10 5 end", ""),
+    ("{stamp} add 2 buy 10 5 end", "stale {stamp} gap"),
+  ])
+}

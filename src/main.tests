@@ -148,6 +148,7 @@ fn replay(stdout: Str) -> List<Notice> {
     expect match words {
       ["stale", ..] => news.is_empty()
       ["publish", ..] => not news.is_empty()
+      ["trade", ..] => news.add("trade {trades.size}")
       else => news.add(words.first_items(2).join(" "))
     }
 
