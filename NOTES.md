@@ -13,6 +13,15 @@ SPEC.md is a short brief. These are the choices that its owner may want to chang
    with a separate recovery channel has to be merged into one stream first.
 4. **Whose clock cuts the time slices?** The feed's, so that the same input always gives the same
    output. On a quiet live feed, the last slice waits for the next message or heartbeat.
+5. **How is a restart of the numbering known?** The format has no session id, so only by numbers and
+   times. A session id on each line would settle all of these:
+   - If the clock is set back too, or an earlier time was far in the future, the new messages look
+     like repeats. They're ignored, with their trades, and `stale` only comes once their number
+     reaches the last one's or their time is the newest. If just that message is lost, or is an
+     exact copy of the last, the restart goes unseen and the levels are wrong.
+   - A stray message of the old numbering is taken as new if it has the very next number, or a number
+     or a time beyond those seen before the restart.
+   - A late message with the newest time yet is taken for a restart.
 
 ## Rules that must always hold
 1. If I replay the output, then at each publication I have exactly the true best levels and
@@ -24,11 +33,12 @@ SPEC.md is a short brief. These are the choices that its owner may want to chang
 5. I'm sent only what changed, and the changes within a time slice come combined.
 
 ## Other rules
-- A message is ignored as repeated or late if its number isn't above the last one's, and its time
+- A message is ignored as repeated or late if its number is below the last one's, and its time
   isn't after the latest seen. So a late message never mends a gap, a late trade is dropped, and an
   old snapshot isn't fresh. An old number with a newer time is a `restart`.
 - After such a restart, a message is also ignored if neither its number nor its time is beyond those
   seen before the restart. But the message with the very next number is never ignored.
+- A message with the last one's number is ignored if it says the same, and is otherwise a `restart`.
 - Slices are cut at multiples of their length, which is a whole number of microseconds. An event
   goes with the slice of its last message. A time that goes backward is accepted.
 - When the view goes stale, the whole events before the fault are published first.

@@ -48,11 +48,13 @@ pub fn Assembler.new() -> Assembler {
 }
 
 // A message with an old number but a new time isn't a repeat: the numbering has started again.
+// So it has if two messages in a row share a number and differ, whatever their times.
 pub fn Assembler.is_repeat(self, message: Message) -> Bool {
   some(previous) = @previous else return false
   step = message.stamp.sequence - previous.stamp.sequence
   if step == 1 { return false }
-  @predates_restart(message.stamp) or (step <= 0 and message.stamp.time <= @peak.time)
+  if @predates_restart(message.stamp) { return true }
+  if step == 0 { message == previous } else { step < 0 and message.stamp.time <= @peak.time }
 }
 
 fn Assembler.predates_restart(self, stamp: Stamp) -> Bool {

@@ -59,11 +59,12 @@ pub fn session(seed: Int, depth: Int, slice_nanos: Int) -> Session {
   exchange.session
 }
 
+// The clock may be set back too, which hides the restart until the numbers or the times catch up.
 fn Exchange.restart(edit self) {
   last = @delivered.last() else return
   @sequence = 0
   @is_restarting = true
-  @restart_time = @latest_delivered_time + 1
+  if @one_in(2) { @time = @latest_delivered_time + 1 } else { @time /= 2 }
 
   // Any other late message of the old numbering couldn't be told from a gap in the new one.
   latest = @latest_delivered_time
@@ -196,9 +197,13 @@ fn Exchange.send(edit self, body: Str, ends_event: Bool) -> Bool {
   sent = Sent { sequence: @sequence, time: @time, line }
 
   // A restart would leave no trace if every message were lost, up to the number last delivered.
-  may_lose = not (@is_restarting and @delivered.last()?.sequence == @sequence)
-  if may_lose and @one_in(50) {
+  if not @reuses_last_number() and @one_in(50) {
     @mislay(sent)
+    return false
+  }
+
+  if @is_restarting and not @reuses_last_number() and @time <= @latest_delivered_time {
+    @deliver_stray(sent)
     return false
   }
 
@@ -211,12 +216,17 @@ fn Exchange.send(edit self, body: Str, ends_event: Bool) -> Bool {
 
 fn Exchange.one_in(edit self, odds: Int) -> Bool { @rng.below(odds) == 0 }
 
+fn Exchange.reuses_last_number(self) -> Bool { @delivered.last()?.sequence == @sequence }
+
 // The clock often stands still, and now and then jumps either way.
 fn Exchange.tick(edit self) {
   step = if @one_in(20) { @rng.below(6001) - 3000 } else { @rng.below(3) * 100 }
 
   // Straight after a loss, a time from before the restart couldn't be told from a late message's.
   @time = max(@time + step, if @was_lost or @is_restarting { @restart_time } else { 0 })
+
+  // Nor could an exact copy of the last message be told from a repeat.
+  if @reuses_last_number() and @delivered.last()?.time == @time { @time += 1 }
 }
 
 // The message is delayed, damaged or simply lost.
@@ -238,6 +248,10 @@ fn Exchange.deliver(edit self, sent: Sent) {
   }
 
   if @break_before(sent) is some(reason) { @mark_stale(reason) }
+  if @is_restarting and sent.time > @latest_delivered_time {
+    @restart_time = @latest_delivered_time + 1
+  }
+
   @was_lost = false
   @is_restarting = false
   @latest_delivered_time = max(@latest_delivered_time, sent.time)
@@ -261,6 +275,15 @@ fn Exchange.break_before(self, sent: Sent) -> Text? {
 fn Exchange.deliver_stray(edit self, sent: Sent) {
   // One from an earlier numbering that has the very next number couldn't be told from the real one.
   if sent.sequence == @sequence + 1 { return }
+
+  // Nor, if the times of the numberings overlap, could one with the last number from a new restart.
+  if @delivered.last() is some(last)
+      and sent.sequence == last.sequence
+      and sent != last
+      and sent.time >= @restart_time {
+    return
+  }
+
   @session.lines.push(sent.line)
   @session.ignored_count += 1
 }

@@ -149,3 +149,14 @@ test "after a restart, a gap shows once the number or the time passes the old nu
     ("{stamp} add 2 buy 10 5 end", "stale {stamp} gap"),
   ])
 }
+
+test "a restart that a wild time hides is caught before its messages reach the old book" {
+  expect_steps(0s, [
+    ("1 999 snapshot more", ""),
+    ("2 10 add 1 buy 10 5 end", "live; bid 10 5; publish 2 10"),
+    ("1 20 snapshot more", ""),
+    ("2 20 add 7 buy 8 1 end", "stale 2 20 restart"),
+    ("3 21 add 8 buy 10 1 end", ""),
+    ("4 22 snapshot end", "live; publish 4 22"),
+  ])
+}
