@@ -15,7 +15,9 @@ pub type Assembler {
   pub readonly received: ProofOnly<List<Message>> = proof_only([]),
 }
   claim @previous == @received.last()
-  claim every message in @received { message.stamp.time <= @peak.time }
+  claim is_peak(@peak, @received)
+  claim (@peak_before_restart is none) == before_restart(@received).is_empty()
+  claim if @peak_before_restart is some(peak) { is_peak(peak, before_restart(@received)) }
   claim @parts.size <= @received.size and @parts == @received[@received.size - @parts.size..]
   claim every start in 0..@received.size {
     (start == @received.size - @parts.size)
@@ -41,6 +43,50 @@ pub spec fn is_unbroken_from(received: [Message], start: Int) -> Bool {
     }
 }
 
+spec fn is_peak(peak: Stamp, messages: [Message]) -> Bool {
+  every message in messages {
+    message.stamp.sequence <= peak.sequence and message.stamp.time <= peak.time
+  }
+    and if messages.is_empty() {
+      peak.sequence == 0 and peak.time == 0
+    } else {
+      have_reached(messages, peak)
+    }
+}
+
+// Neither the stamp's number nor its time is beyond those of these messages.
+spec fn have_reached(messages: [Message], stamp: Stamp) -> Bool {
+  any message in messages { message.stamp.sequence >= stamp.sequence }
+    and any message in messages { message.stamp.time >= stamp.time }
+}
+
+// The messages that came before the last one to have an old number with the newest time yet.
+spec fn before_restart(received: [Message]) -> [Message] {
+  last = received.last() else return []
+  earlier = received[..received.size - 1]
+  is_restart = earlier.last() is some(previous)
+    and last.stamp.sequence <= previous.stamp.sequence
+    and every message in earlier { message.stamp.time < last.stamp.time }
+  if is_restart { earlier } else { before_restart(earlier) }
+}
+
+spec fn never_restarted(received: [Message]) -> Bool {
+  every later in 0..received.size {
+    every earlier in 0..later {
+      received[earlier].stamp.sequence < received[later].stamp.sequence
+    }
+  }
+}
+
+// The message is repeated or late, going only by those that were received before it.
+pub spec fn is_old(received: [Message], message: Message) -> Bool {
+  received.last() is some(previous)
+    and (message == previous
+      or (message.stamp.sequence < previous.stamp.sequence
+        and have_reached(received, message.stamp))
+      or (have_reached(before_restart(received), message.stamp) and not follows(previous, message)))
+}
+
 pub fn Assembler.new() -> Assembler {
   claim result.received.is_empty()
 
@@ -50,6 +96,14 @@ pub fn Assembler.new() -> Assembler {
 // A message with an old number but a new time isn't a repeat: the numbering has started again.
 // So it has if two messages in a row share a number and differ, whatever their times.
 pub fn Assembler.is_repeat(self, message: Message) -> Bool {
+  claim result == is_old(@received, message)
+
+  // A feed that's in order loses nothing, whatever its times.
+  claim if @previous is some(previous) and follows(previous, message) { not result }
+
+  // While the numbers only go up, no message is ever taken twice.
+  claim if never_restarted(@received) and @received.has(message) { result }
+
   some(previous) = @previous else return false
   step = message.stamp.sequence - previous.stamp.sequence
   if step == 1 { return false }

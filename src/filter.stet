@@ -37,10 +37,11 @@ fn share_a_slice(slice: Duration, first: Stamp, second: Stamp) -> Bool {
 
 // Takes the feed's next message, and returns what the reader should be told now.
 pub fn Filter.accept(edit self, message: Message) -> List<Output> {
-  spec is_new = not (old @assembler).is_repeat(message)
+  spec is_new = not events.is_old(old @assembler.received, message)
   spec whole_event = (old @assembler).event_ended_by(message)
 
   claim @assembler.received == old @assembler.received + if is_new { [message] } else { [] }
+  claim @repeat_count == old @repeat_count + if is_new { 0 } else { 1 }
   claim @publisher.depth == old @publisher.depth
 
   // The output that the publisher's claims speak of is exactly what's returned.
