@@ -30,7 +30,16 @@ pub fn Filter.is_inside_event(self) -> Bool { @assembler.is_inside_event() }
 pub fn Filter.held_trade_count(self) -> Size { @publisher.held_trades.size }
 
 // Slices are cut at multiples of their length, on the feed's own clock.
+spec fn is_in_slice_of(slice: Duration, first: Stamp, second: Stamp) -> Bool {
+  if slice <= 0s { return false }
+  nanos = slice.micros() * 1000
+  start = first.time - first.time % nanos
+  start <= second.time < start + nanos
+}
+
 fn share_a_slice(slice: Duration, first: Stamp, second: Stamp) -> Bool {
+  claim result == is_in_slice_of(slice, first, second)
+
   micros = slice.micros()
   micros > 0 and first.time / 1000 / micros == second.time / 1000 / micros
 }
@@ -66,7 +75,7 @@ pub fn Filter.accept(edit self, message: Message) -> List<Output> {
 
   // Within a slice nothing is published, unless the view goes stale.
   claim if old @assembler.previous is some(previous)
-      and share_a_slice(@slice, previous.stamp, message.stamp) {
+      and is_in_slice_of(@slice, previous.stamp, message.stamp) {
     result.is_empty() or result.last() is some(:stale(_, _))
   }
 

@@ -1,7 +1,7 @@
 // Remembers what the reader has been sent, and sends it only what's new.
 import ./book
 import ./feed { Message }
-import ./market { Depth, Level, Price, Side, Stamp }
+import ./market { Depth, Level, OrderId, Price, Side, Stamp }
 import ./output { Fault, Output, Publication, Trade, lines_for }
 import ./replica { Replica }
 import ./view { replayed }
@@ -31,6 +31,14 @@ pub spec fn trades_in(messages: [Message]) -> [Trade] {
 }
 
 fn trade_of(message: Message) -> Trade? {
+  // Each fill or trade message is one trade, with that message's own stamp, price and quantity.
+  claim (result is not none) == (message.body is :fill(_, _, _) | :trade(_, _))
+  claim if result is some(trade) {
+    trade.stamp == message.stamp
+      and (message.body == :trade(trade.price, trade.quantity)
+        or any id: OrderId { message.body == :fill(id, trade.price, trade.quantity) })
+  }
+
   match message.body {
     :fill(_, price, quantity) | :trade(price, quantity) => Trade {
       stamp: message.stamp,

@@ -28,6 +28,19 @@ spec fn updates_in(messages: [Message]) -> [Update] {
 }
 
 fn update_of(message: Message) -> Update? {
+  // The update says just what the message does, and only the other kinds of message have none.
+  claim if result is some(update) {
+    match update.change {
+      :add(order) => message.body == :add(update.id, order)
+      :amend(price, quantity) => message.body == :amend(update.id, price, quantity)
+      :fill(taken) =>
+        message.body is :fill(id, _, quantity) and id == update.id and quantity == taken
+      :cancel => message.body == :cancel(update.id)
+    }
+  } else {
+    message.body is :snapshot | :trade(_, _) | :heartbeat
+  }
+
   match message.body {
     :add(id, order) => Update { id, change: :add(order) }
     :amend(id, price, quantity) => Update { id, change: :amend(price, quantity) }
