@@ -3,7 +3,7 @@ import ./events { Assembler }
 import ./feed { Message }
 import ./market { Depth, Stamp }
 import ./output { Fault, Output, trades_sent }
-import ./publisher { Publisher, trades_in }
+import ./publisher { Publisher, shows_true_best, trades_in }
 import ./replica { Replica, is_whole }
 
 pub type Filter {
@@ -20,7 +20,9 @@ pub type Filter {
 
 // With a slice of 0, each event is published as soon as it ends.
 pub fn Filter.new(depth: Depth, slice: Duration) -> Filter {
-  claim result.is_stale() and result.publisher.depth == depth
+  claim result.is_stale() and result.publisher.depth == depth and result.slice == slice
+  claim result.assembler.received.is_empty() and result.repeat_count == 0
+  claim result.publisher.sent.is_empty() and result.publisher.held_trades.is_empty()
 
   Filter { slice, assembler: Assembler.new(), replica: none, publisher: Publisher.new(depth) }
 }
@@ -44,17 +46,35 @@ fn share_a_slice(slice: Duration, first: Stamp, second: Stamp) -> Bool {
   micros > 0 and first.time / 1000 / micros == second.time / 1000 / micros
 }
 
+// This output ends with a publication of the replica, which leaves the reader its true best levels.
+spec fn publishes(sent: [Output], replica: Replica?, depth: Int) -> Bool {
+  replica is some(current)
+    and sent.last() is some(:publication(news))
+    and news.as_of == current.as_of
+    and shows_true_best(sent, current, depth)
+}
+
 // Takes the feed's next message, and returns what the reader should be told now.
 pub fn Filter.accept(edit self, message: Message) -> List<Output> {
   spec is_new = not events.is_old(old @assembler.received, message)
   spec whole_event = (old @assembler).event_ended_by(message)
+  spec depth = old @publisher.depth
 
   claim @assembler.received == old @assembler.received + if is_new { [message] } else { [] }
   claim @repeat_count == old @repeat_count + if is_new { 0 } else { 1 }
-  claim @publisher.depth == old @publisher.depth
+  claim @publisher.depth == depth and @slice == old @slice
 
   // The output that the publisher's claims speak of is exactly what's returned.
   claim @publisher.sent == old @publisher.sent + result
+
+  // Each publication is exact. It's of the book before this message, and comes first, or with no
+  // slice it may be of the book after it, and come last.
+  claim every at, output in result {
+    if output is :publication(_) {
+      (at == 0 and publishes(old @publisher.sent + [output], old @replica, depth))
+        or (at == result.size - 1 and @slice == 0s and publishes(@publisher.sent, @replica, depth))
+    }
+  }
 
   // The trades of each whole event are sent or held, once and in order, and no others are.
   claim trades_sent(result) + @publisher.held_trades
@@ -111,6 +131,11 @@ pub fn Filter.finish(edit self) -> List<Output> {
   claim @publisher.sent == old @publisher.sent + result
   claim trades_sent(result) + @publisher.held_trades == old @publisher.held_trades
   claim if @is_stale() { result.is_empty() } else { @publisher.held_trades.is_empty() }
+  claim identical(self, Filter { ..old self, publisher: @publisher })
+
+  // If there's anything to tell, it's one publication, and that's exact.
+  claim result.is_empty()
+    or (result.size == 1 and publishes(@publisher.sent, @replica, old @publisher.depth))
 
   var outputs = List<Output>()
   publish(edit @publisher, @replica, edit outputs)

@@ -26,6 +26,17 @@ pub spec fn is_shown(sent: [Output], side: Side, levels: [Level]) -> Bool {
     }
 }
 
+// A reader who replays this output has the replica's true best levels, and no others.
+pub spec fn shows_true_best(sent: [Output], replica: Replica, depth: Int) -> Bool {
+  opaque
+  any bids: List<Level> {
+    is_shown(sent, :buy, bids) and book.are_true_best(bids, replica.book.orders, :buy, depth)
+  }
+    and any asks: List<Level> {
+      is_shown(sent, :sell, asks) and book.are_true_best(asks, replica.book.orders, :sell, depth)
+    }
+}
+
 pub spec fn trades_in(messages: [Message]) -> [Trade] {
   messages.filter_map(message => trade_of(message))
 }
@@ -69,10 +80,7 @@ pub fn Publisher.publish(edit self, replica: Replica) -> Publication? {
   claim @sent == old @sent + if result is some(news) { [Output.publication(news)] } else { [] }
 
   // Replaying all of the output now gives the true best levels, as of the publication's stamp.
-  claim is_shown(@sent, :buy, @bids)
-    and book.are_true_best(@bids, replica.book.orders, :buy, @depth)
-  claim is_shown(@sent, :sell, @asks)
-    and book.are_true_best(@asks, replica.book.orders, :sell, @depth)
+  claim shows_true_best(@sent, replica, @depth)
   claim if result is some(news) { news.as_of == replica.as_of }
 
   // Every held trade goes out, as it came in.
