@@ -2,7 +2,7 @@
 import ./events { Assembler }
 import ./feed { Message }
 import ./market { Depth, Stamp }
-import ./output { Fault, Output, trades_sent }
+import ./output { Fault, Output, is_live_after, trades_sent }
 import ./publisher { Publisher, shows_true_best, trades_in }
 import ./replica { Replica, is_whole }
 
@@ -17,6 +17,14 @@ pub type Filter {
   // The replica has every message since its snapshot, but for those of an unfinished event.
   claim if @replica is some(current) { @assembler.is_unbroken_since(current.as_of) }
   claim if @replica is some(current) { @assembler.has_just_had(current.applied) }
+
+  // The view is never stale without the reader knowing.
+  claim if @replica is none { not is_live_after(@publisher.sent) }
+
+  // With no slice, nothing waits to be published.
+  claim if @slice == 0s and @replica is some(current) {
+    is_up_to_date(@publisher.sent, current, @publisher.depth) and @publisher.held_trades.is_empty()
+  }
 
 // With a slice of 0, each event is published as soon as it ends.
 pub fn Filter.new(depth: Depth, slice: Duration) -> Filter {
@@ -46,6 +54,10 @@ fn share_a_slice(slice: Duration, first: Stamp, second: Stamp) -> Bool {
   micros > 0 and first.time / 1000 / micros == second.time / 1000 / micros
 }
 
+spec fn is_up_to_date(sent: [Output], replica: Replica, depth: Int) -> Bool {
+  is_live_after(sent) and shows_true_best(sent, replica, depth)
+}
+
 // This output ends with a publication of the replica, which leaves the reader its true best levels.
 spec fn publishes(sent: [Output], replica: Replica?, depth: Int) -> Bool {
   replica is some(current)
@@ -59,6 +71,10 @@ pub fn Filter.accept(edit self, message: Message) -> List<Output> {
   spec is_new = not events.is_old(old @assembler.received, message)
   spec whole_event = (old @assembler).event_ended_by(message)
   spec depth = old @publisher.depth
+  spec ends_slice = is_new
+    and old @slice > 0s
+    and old @assembler.previous is some(last)
+    and not is_in_slice_of(old @slice, last.stamp, message.stamp)
 
   claim @assembler.received == old @assembler.received + if is_new { [message] } else { [] }
   claim @repeat_count == old @repeat_count + if is_new { 0 } else { 1 }
@@ -91,6 +107,18 @@ pub fn Filter.accept(edit self, message: Message) -> List<Output> {
   // It then stays stale, and no price is published, until the end of a whole snapshot that's new.
   claim if (old self).is_stale() and not (is_new and whole_event.first()?.body is some(:snapshot)) {
     @is_stale() and every output in result { output is :stale(_, _) }
+  }
+
+  // When a slice ends or the view goes stale, the reader first gets every trade that's held and the
+  // true best levels. So a publication comes, unless the reader has all of that already.
+  claim if old @replica is some(current)
+      and (ends_slice or result.any(output => output is :stale(_, _))) {
+    if result.first() is some(:publication(news)) {
+      publishes(old @publisher.sent + [result[0]], current, depth)
+        and news.trades == old @publisher.held_trades
+    } else {
+      is_up_to_date(old @publisher.sent, current, depth) and (old @publisher.held_trades).is_empty()
+    }
   }
 
   // Within a slice nothing is published, unless the view goes stale.
@@ -136,6 +164,9 @@ pub fn Filter.finish(edit self) -> List<Output> {
   // If there's anything to tell, it's one publication, and that's exact.
   claim result.is_empty()
     or (result.size == 1 and publishes(@publisher.sent, @replica, old @publisher.depth))
+  claim if @replica is some(current) {
+    is_up_to_date(@publisher.sent, current, old @publisher.depth)
+  }
 
   var outputs = List<Output>()
   publish(edit @publisher, @replica, edit outputs)

@@ -22,6 +22,9 @@ pub spec fn lines_for(outputs: [Output], side: Side) -> [Level] {
   lines_for(outputs[..outputs.size - 1], side) + if side == :buy { last.bids } else { last.asks }
 }
 
+// The reader's view starts out stale, and is live from a publication until the next stale notice.
+pub spec fn is_live_after(outputs: [Output]) -> Bool { outputs.last() is some(:publication(_)) }
+
 pub spec fn trades_sent(outputs: [Output]) -> [Trade] {
   outputs.flat_map(output => if output is :publication(sent) { sent.trades } else { [] })
 }

@@ -2,7 +2,7 @@
 import ./book
 import ./feed { Message }
 import ./market { Depth, Level, OrderId, Price, Side, Stamp }
-import ./output { Fault, Output, Publication, Trade, lines_for }
+import ./output { Fault, Output, Publication, Trade, is_live_after, lines_for }
 import ./replica { Replica }
 import ./view { replayed }
 
@@ -16,6 +16,12 @@ pub type Publisher {
   pub readonly sent: ProofOnly<List<Output>> = proof_only([]),
 }
   claim is_shown(@sent, :buy, @bids) and is_shown(@sent, :sell, @asks)
+  claim @is_live == is_live_after(@sent)
+
+  // A publication says `live` just when it ends a stale spell.
+  claim every at, output in @sent {
+    if output is :publication(news) { news.is_first == not is_live_after(@sent[..at]) }
+  }
 
 // A reader who replays this output has these levels, and no others.
 pub spec fn is_shown(sent: [Output], side: Side, levels: [Level]) -> Bool {
@@ -80,7 +86,7 @@ pub fn Publisher.publish(edit self, replica: Replica) -> Publication? {
   claim @sent == old @sent + if result is some(news) { [Output.publication(news)] } else { [] }
 
   // Replaying all of the output now gives the true best levels, as of the publication's stamp.
-  claim shows_true_best(@sent, replica, @depth)
+  claim is_live_after(@sent) and shows_true_best(@sent, replica, @depth)
   claim if result is some(news) { news.as_of == replica.as_of }
 
   // Every held trade goes out, as it came in.
