@@ -77,6 +77,30 @@ pub spec fn are_allowed(orders: Map<OrderId, Order>, updates: [Update]) -> Bool 
   }
 }
 
+// The first of these updates that isn't allowed is wrong in this way.
+pub spec fn is_first_conflict(
+  orders: Map<OrderId, Order>,
+  updates: [Update],
+  conflict: Conflict,
+) -> Bool {
+  any at, update in updates {
+    are_allowed(orders, updates[..at])
+      and is_conflict(
+        order_after(orders.get(update.id), update.id, updates[..at]),
+        update.change,
+        conflict,
+      )
+  }
+}
+
+spec fn is_conflict(order: Order?, change: Change, conflict: Conflict) -> Bool {
+  match conflict {
+    :duplicate_order => order is not none and change is :add(_)
+    :unknown_order => order is none and change is not :add(_)
+    :overfill => order is some(live) and change is :fill(filled) and filled > live.quantity
+  }
+}
+
 // Returns what's left of an order after a change. None stands for an order that isn't live.
 fn revised(order: Order?, change: Change) -> Order? {
   some(live) = order else {
@@ -102,6 +126,7 @@ pub fn Book.new() -> Book {
 // Applies all of an event's updates, or none of them if one conflicts with the book.
 pub fn Book.apply(edit self, updates: [Update]) {
   claim succeeds == are_allowed(old @orders, updates)
+  claim if fails Conflict(conflict) { is_first_conflict(old @orders, updates, conflict) }
   claim if fails { identical(self, old self) }
   claim if succeeds {
     every id: OrderId {

@@ -115,7 +115,20 @@ fn Assembler.predates_restart(self, stamp: Stamp) -> Bool {
   @peak_before_restart is some(peak) and stamp.sequence <= peak.sequence and stamp.time <= peak.time
 }
 
+pub spec fn is_break(previous: Message?, message: Message, reason: Break) -> Bool {
+  some(last) = previous else return reason == :no_snapshot and message.body is not :snapshot
+  match reason {
+    :no_snapshot => false
+    :gap => message.stamp.sequence > last.stamp.sequence + 1
+    :restart => message.stamp.sequence <= last.stamp.sequence
+    :unfinished_event =>
+      follows(last, message) and not last.ends_event and message.body is :snapshot
+  }
+}
+
 pub fn Assembler.break_before(self, message: Message) -> Break? {
+  claim every reason: Break { (result == reason) == is_break(@previous, message, reason) }
+
   is_snapshot = message.body is :snapshot
   some(previous) = @previous else return if is_snapshot { none } else { :no_snapshot }
   step = message.stamp.sequence - previous.stamp.sequence

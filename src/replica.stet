@@ -1,5 +1,5 @@
 // The exchange's book as it stood at the end of an event.
-import ./book { Book, Update }
+import ./book { Book, Conflict, Update }
 import ./events
 import ./feed { Message }
 import ./market { OrderId, Stamp }
@@ -23,7 +23,7 @@ pub spec fn is_whole(messages: [Message]) -> Bool {
     and every at in 1..messages.size { events.follows(messages[at - 1], messages[at]) }
 }
 
-spec fn updates_in(messages: [Message]) -> [Update] {
+pub spec fn updates_in(messages: [Message]) -> [Update] {
   messages.filter_map(message => update_of(message))
 }
 
@@ -53,6 +53,11 @@ fn update_of(message: Message) -> Update? {
 // Fails if the snapshot contradicts itself.
 pub fn Replica.of(snapshot: [Message]) -> Replica {
   proved require is_whole(snapshot) and snapshot[0].body is :snapshot
+  claim succeeds == book.are_allowed(Map(), updates_in(snapshot))
+  claim if fails Conflict(conflict) {
+    book.is_first_conflict(Map(), updates_in(snapshot), conflict)
+  }
+
   claim if succeeds { result.applied == snapshot }
 
   var fresh = Book.new()
@@ -63,6 +68,11 @@ pub fn Replica.of(snapshot: [Message]) -> Replica {
 // Fails if the event conflicts with the book.
 pub fn Replica.apply(edit self, event: [Message]) {
   proved require is_whole(event) and event[0].stamp.sequence == @as_of.sequence + 1
+  claim succeeds == book.are_allowed(old @book.orders, updates_in(event))
+  claim if fails Conflict(conflict) {
+    book.is_first_conflict(old @book.orders, updates_in(event), conflict)
+  }
+
   claim if succeeds { @applied == old @applied + event } else { identical(self, old self) }
 
   updates = event.filter_map(message => update_of(message))
