@@ -1,10 +1,11 @@
 // Decides when to publish, and when the view is stale.
+import ./book
 import ./events { Assembler }
 import ./feed { Message }
-import ./market { Depth, Stamp }
+import ./market { Depth, Order, OrderId, Stamp }
 import ./output { Fault, Output, is_live_after, trades_sent }
 import ./publisher { Publisher, shows_true_best, trades_in }
-import ./replica { Replica, is_whole }
+import ./replica { Replica, is_whole, updates_in }
 
 pub type Filter {
   slice: Duration,
@@ -66,6 +67,14 @@ spec fn publishes(sent: [Output], replica: Replica?, depth: Int) -> Bool {
     and shows_true_best(sent, current, depth)
 }
 
+spec fn is_snapshot(event: [Message]) -> Bool { event.first()?.body is some(:snapshot) }
+
+// The orders that a whole event has to agree with. There's no telling while the view is stale.
+spec fn orders_before(event: [Message], replica: Replica?) -> Map<OrderId, Order>? {
+  if is_snapshot(event) { return Map<OrderId, Order>() }
+  if replica is some(current) and not event.is_empty() { current.book.orders } else { none }
+}
+
 // Takes the feed's next message, and returns what the reader should be told now.
 pub fn Filter.accept(edit self, message: Message) -> List<Output> {
   spec is_new = not events.is_old(old @assembler.received, message)
@@ -79,6 +88,11 @@ pub fn Filter.accept(edit self, message: Message) -> List<Output> {
   claim @assembler.received == old @assembler.received + if is_new { [message] } else { [] }
   claim @repeat_count == old @repeat_count + if is_new { 0 } else { 1 }
   claim @publisher.depth == depth and @slice == old @slice
+
+  // A repeated or late message is only counted.
+  claim if not is_new {
+    result.is_empty() and identical(self, Filter { ..old self, repeat_count: @repeat_count })
+  }
 
   // The output that the publisher's claims speak of is exactly what's returned.
   claim @publisher.sent == old @publisher.sent + result
@@ -105,8 +119,48 @@ pub fn Filter.accept(edit self, message: Message) -> List<Output> {
   }
 
   // It then stays stale, and no price is published, until the end of a whole snapshot that's new.
-  claim if (old self).is_stale() and not (is_new and whole_event.first()?.body is some(:snapshot)) {
+  claim if (old self).is_stale() and not (is_new and is_snapshot(whole_event)) {
     @is_stale() and every output in result { output is :stale(_, _) }
+  }
+
+  // Every other break is announced too.
+  claim every reason: events.Break {
+    if is_new and events.is_break(old @assembler.previous, message, reason) {
+      result.has(:stale(message.stamp, :broken(reason)))
+        and (@is_stale() or is_snapshot(whole_event))
+    }
+  }
+
+  // An event that contradicts the book is announced. Any other is applied, so a sound snapshot
+  // always replaces the book, and ends a stale spell.
+  claim if is_new and orders_before(whole_event, old @replica) is some(orders) {
+    if book.are_allowed(orders, updates_in(whole_event)) {
+      @replica is some(current)
+        and current.applied
+          == if old @replica is some(earlier) and not is_snapshot(whole_event) {
+            earlier.applied + whole_event
+          } else {
+            whole_event
+          }
+    } else {
+      @is_stale() and result.last() is some(:stale(_, :conflict(_)))
+    }
+  }
+
+  // A stale notice always has the cause that it gives.
+  claim every output in result {
+    if output is :stale(stamp, fault) {
+      is_new and stamp == message.stamp and match fault {
+        :broken(reason) => events.is_break(old @assembler.previous, message, reason)
+        :conflict(conflict) => orders_before(whole_event, old @replica) is some(orders)
+          and book.is_first_conflict(orders, updates_in(whole_event), conflict)
+      }
+    }
+  }
+
+  // The book is only changed by a whole event, and only given up with a notice.
+  claim if whole_event.is_empty() and not result.any(output => output is :stale(_, _)) {
+    identical(@replica, old @replica)
   }
 
   // When a slice ends or the view goes stale, the reader first gets every trade that's held and the
