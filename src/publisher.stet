@@ -17,11 +17,23 @@ pub type Publisher {
 }
   claim is_shown(@sent, :buy, @bids) and is_shown(@sent, :sell, @asks)
   claim @is_live == is_live_after(@sent)
-
-  // A publication says `live` just when it ends a stale spell.
   claim every at, output in @sent {
-    if output is :publication(news) { news.is_first == not is_live_after(@sent[..at]) }
+    if output is :publication(news) { is_news(@sent[..at], news) }
   }
+
+// A publication says `live` just when it ends a stale spell, and otherwise has a trade or a change.
+spec fn is_news(sent: [Output], news: Publication) -> Bool {
+  news.is_first == not is_live_after(sent)
+    and (news.is_first or news.trades.size + news.bids.size + news.asks.size > 0)
+    and are_changes(sent, :buy, news.bids)
+    and are_changes(sent, :sell, news.asks)
+}
+
+// No level is sent twice, out of order, or with the total that the reader already has.
+spec fn are_changes(sent: [Output], side: Side, levels: [Level]) -> Bool {
+  market.is_best_first(side, levels)
+    and every level in levels { level.total != replayed(lines_for(sent, side), level.price) }
+}
 
 // A reader who replays this output has these levels, and no others.
 pub spec fn is_shown(sent: [Output], side: Side, levels: [Level]) -> Bool {
@@ -87,21 +99,11 @@ pub fn Publisher.publish(edit self, replica: Replica) -> Publication? {
 
   // Replaying all of the output now gives the true best levels, as of the publication's stamp.
   claim is_live_after(@sent) and shows_true_best(@sent, replica, @depth)
-  claim if result is some(news) { news.as_of == replica.as_of }
+  claim if result is some(news) { news.as_of == replica.as_of and is_news(old @sent, news) }
 
   // Every held trade goes out, as it came in.
   claim @held_trades.is_empty()
   claim old @held_trades == if result is some(news) { news.trades } else { [] }
-
-  // No level is sent with the total that the reader already has.
-  claim if result is some(news) {
-    every level in news.bids {
-      level.total != replayed(lines_for(old @sent, :buy), level.price)
-    }
-      and every level in news.asks {
-        level.total != replayed(lines_for(old @sent, :sell), level.price)
-      }
-  }
 
   bids = replica.book.best(:buy, @depth)
   asks = replica.book.best(:sell, @depth)

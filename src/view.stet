@@ -44,8 +44,12 @@ pub fn changes(side: Side, shown: [Level], current: [Level]) -> List<Level> {
   claim is_best_first(side, result)
   claim every change in result { change.total != replayed(shown, change.price) }
 
+  // A difference always brings a change.
+  claim if result.is_empty() { shown == current }
+
   var changed = List<Level>(), shown_at = 0, current_at = 0
   while shown_at < shown.size or current_at < current.size {
+    invariant if changed.is_empty() { shown[..shown_at] == current[..current_at] }
     invariant are_ahead(side, shown[..shown_at], current, current_at)
     invariant are_ahead(side, current[..current_at], shown, shown_at)
     invariant are_ahead(side, changed, shown, shown_at)
