@@ -34,6 +34,16 @@ fn send(outputs: [Output], write: fn([u8]) fails io.Error) {
 
 // A line that can't be read is skipped. If it held a message, the next one shows the gap.
 fn run(options: Options, write: fn([u8]) fails io.Error) -> u8 {
+  claim before Filter.new(depth, slice) { depth == options.depth and slice == options.slice }
+
+  // The filter gets the messages that are read, and what it returns is sent as it is.
+  claim before Filter.accept(_, message) { last feed.parse returned parsed and parsed == message }
+  claim after feed.parse returned some(parsed) { Filter.accept(message: parsed) called }
+  claim after Filter.accept returned outputs { send(outputs: outputs) called }
+  claim if succeeds {
+    any Filter.finish returned outputs { send(outputs: outputs) called }
+  }
+
   var filter = Filter.new(options.depth, options.slice), line_number = 0, exit_code: u8 = 0
   io.reader_or_stdin(options.file?.path()).each_line(line => {
     line_number += 1
