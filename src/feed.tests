@@ -42,3 +42,22 @@ test "a damaged line is read or refused, without a panic" (position: u8, byte: u
   line[Int(position) % line.size] = byte
   _ = parse(line) catch _ { none }
 }
+
+fn line_for(message: Message) -> Text {
+  body = match message.body {
+    :snapshot => Text("snapshot")
+    :add(id, order) => "add {id} {order.side.name} {order.price} {order.quantity}"
+    :amend(id, price, quantity) => "amend {id} {price} {quantity}"
+    :fill(id, price, quantity) => "fill {id} {price} {quantity}"
+    :cancel(id) => "cancel {id}"
+    :trade(price, quantity) => "trade {price} {quantity}"
+    :heartbeat => "heartbeat"
+  }
+
+  ending = if message.ends_event { "end" } else { "more" }
+  "{message.stamp.sequence} {message.stamp.time} {body} {ending}"
+}
+
+test "any message is read back exactly from its line" (message: Message) {
+  expect parse(line_for(message)) == message
+}
