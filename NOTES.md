@@ -20,7 +20,10 @@ SPEC.md is a short brief. These are the choices that its owner may want to chang
      reaches the last one's or their time is the newest. If just that message is lost, or is an
      exact copy of the last, the restart goes unseen and the levels are wrong.
    - A stray message of the old numbering is taken as new if it has the very next number, or a number
-     or a time beyond those seen before the restart.
+     or a time beyond those seen before the restart. If the restart's time wasn't the newest, so is
+     any whose number isn't below the last one's. An old snapshot or trade may then be published.
+   - After a restart, a gap looks like a stray message if its time is from before the restart. Then
+     `stale` only comes once a number or a time is beyond those seen before the restart.
    - A late message with the newest time yet is taken for a restart.
 
 ## Rules that must always hold

@@ -76,28 +76,47 @@ reported and skipped, 2 for a wrong option or unreadable input, and 3 if output 
 
 ## What's proved
 
-For every sequence of messages:
+These hold of what the filter returns, for every sequence of messages:
 
 - At each publication, replaying the changes gives exactly the best levels of the live orders, and
-  their totals. No level is sent with the total that the reader already has.
-- Those orders come from a snapshot and all the messages after it, with none missing, up to the end
-  of an event. So half an event is never published.
-- Each trade of a whole event is published or still held, once, unmerged and in order, and no other
-  trade is. Every publication carries all that are held. After a gap, an event counts as whole only
-  if its start is certain.
-- A missing sequence number is always announced, and then no price is published until a whole
-  snapshot arrives.
-- Nothing is published within a slice, unless the view goes stale or the input ends.
-- No index or sum in the program's own code can fail, short of a count or a level's total
-  overflowing.
+  their totals, as of the message that it names.
+- Those orders come from the latest whole snapshot and all the messages after it, with no number
+  missing, up to the end of an event. So half an event is never published. Each message changes its
+  order as the table of input says.
+- Each trade of a whole event is published or still held, once, unmerged and in order, with its own
+  message's number, time, price and quantity, and no other trade is. After a gap, an event counts as
+  whole only if its start is certain.
+- When a slice ends, the input ends or the view is about to go stale, a book that isn't stale is
+  published with all the trades that are held, unless the reader has all of that already. With
+  `--slice 0s`, that's at the end of each event. Nothing is published at any other time.
+- A publication says `live` just when it ends a stale spell, and otherwise has a trade or a change.
+  No level is in it twice, out of order, or with the total that the reader already has.
+- A gap, a restart, a start without a snapshot, a snapshot that cuts into an event, and an event that
+  contradicts the book are each announced. The view goes stale for nothing else, and the reason given
+  is the right one.
+- No price is then published until a whole snapshot arrives. One that doesn't contradict itself
+  always brings the book back.
+- A message is ignored just when NOTES.md's rules call it repeated or late, and is then only counted.
+  The message with the very next number is never ignored. Unless the numbering restarts, no message
+  is taken twice.
+
+Of the command itself, it's proved that the filter gets the depth, the slice and the messages that
+were parsed, and that all it returns is handed on to be written, unless a write fails. No index or
+sum in the program's own code can fail, short of a count or a level's total overflowing.
+
+The proofs know the feed only by its numbers and times. They can't show that those tell a restart
+from a repeat or a gap, and in a few cases they don't. Question 5 in NOTES.md lists them.
 
 ## What's only tested
 
-- Reading and writing the lines, the options, and which message is which kind of update or trade.
-- Telling a repeated message from a new one, and where a slice ends.
-- That a publication does come when a slice ends, that a snapshot does bring the view back with
-  `live`, and that the view never goes stale without cause.
+- Reading and writing the lines, reading the options, the exit codes and the warnings.
+- That the command hands each message and each output on just once, and in order.
+- That the rules for repeats and restarts recover what the exchange really did.
 
-One test runs the whole command on a made-up exchange that loses and repeats messages, and compares
-the replayed output with that exchange's own book and trades. test/large.py does the like with large,
-lossless feeds. With 10 million messages, the default options handled about 2 million a second.
+One test runs the whole command on a made-up exchange, and compares every publication and `stale`
+line with that exchange's own book, trades and faults. It loses, repeats, delays and damages
+messages, restarts its numbering, sets its clock back, contradicts its book and cuts into events
+with a snapshot. Of the cases in question 5, it only draws the restart that's announced late.
+
+test/large.py checks the final levels and the number of trades on large, lossless feeds. With 10
+million messages, the default options handled about 2 million a second.
