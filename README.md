@@ -91,9 +91,9 @@ These hold of what the filter returns, for every sequence of messages:
   `--slice 0s`, that's at the end of each event. Nothing is published at any other time.
 - A publication says `live` just when it ends a stale spell, and otherwise has a trade or a change.
   No level is in it twice, out of order, or with the total that the reader already has.
-- A gap, a restart, a start without a snapshot, a snapshot that cuts into an event, and an event that
-  contradicts the book are each announced. The view goes stale for nothing else, and the reason given
-  is the right one.
+- Among the messages that aren't ignored, each gap, restart, start without a snapshot, snapshot that
+  cuts into an event, and event that contradicts a known book is announced. The view goes stale for
+  nothing else, and the reason given is the right one.
 - No price is then published until a whole snapshot arrives. One that doesn't contradict itself
   always brings the book back.
 - A message is ignored just when NOTES.md's rules call it repeated or late, and is then only counted.
