@@ -160,3 +160,29 @@ test "a restart that a wild time hides is caught before its messages reach the o
     ("4 22 snapshot end", "live; publish 4 22"),
   ])
 }
+
+test "a replay of the old numbering changes no level of the new book, and sends no trade again" {
+  expect_steps(0s, [
+    ("1 10 snapshot end", "live; publish 1 10"),
+    ("2 11 add 1 buy 10 5 end", "bid 10 5; publish 2 11"),
+    ("3 12 fill 1 10 1 end", "trade 3 12 10 1; bid 10 4; publish 3 12"),
+    ("1 20 snapshot end", "stale 1 20 restart; live; publish 1 20"),
+    ("1 10 snapshot end", ""),
+    ("2 11 add 1 buy 10 5 end", "stale 2 11 ambiguous"),
+    ("3 12 fill 1 10 1 end", ""),
+    ("2 21 trade 9 1 end", ""),
+    ("3 22 snapshot end", "live; trade 2 21 9 1; publish 3 22"),
+  ])
+}
+
+test "a late message that's taken for a restart doesn't let the repeats after it through" {
+  expect_steps(0s, [
+    ("1 0 snapshot end", "live; publish 1 0"),
+    ("3 10 heartbeat end", "stale 3 10 gap"),
+    ("4 11 trade 10 1 end", ""),
+    ("2 12 heartbeat end", "stale 2 12 restart"),
+    ("3 10 heartbeat end", "stale 3 10 ambiguous"),
+    ("4 11 trade 10 1 end", ""),
+    ("5 13 snapshot end", "stale 5 13 gap; live; trade 4 11 10 1; publish 5 13"),
+  ])
+}
