@@ -18,6 +18,13 @@ pub type Assembler {
   claim is_peak(@peak, @received)
   claim (@peak_before_restart is none) == before_restart(@received).is_empty()
   claim if @peak_before_restart is some(peak) { is_peak(peak, before_restart(@received)) }
+  claim if has_only_clear_restarts(@received) and @previous is some(last) {
+    every message in @received {
+      message == last
+        or message.stamp.sequence < last.stamp.sequence
+        or before_restart(@received).has(message)
+    }
+  }
   claim @parts.size <= @received.size and @parts == @received[@received.size - @parts.size..]
   claim every start in 0..@received.size {
     (start == @received.size - @parts.size)
@@ -70,12 +77,14 @@ spec fn before_restart(received: [Message]) -> [Message] {
   if is_restart { earlier } else { before_restart(earlier) }
 }
 
-spec fn never_restarted(received: [Message]) -> Bool {
-  every later in 0..received.size {
-    every earlier in 0..later {
-      received[earlier].stamp.sequence < received[later].stamp.sequence
-    }
-  }
+// Wherever the numbers didn't go up, the time was the newest yet.
+spec fn has_only_clear_restarts(received: [Message]) -> Bool {
+  last = received.last() else return true
+  earlier = received[..received.size - 1]
+  previous = earlier.last() else return true
+  has_only_clear_restarts(earlier)
+    and (last.stamp.sequence > previous.stamp.sequence
+      or every message in earlier { message.stamp.time < last.stamp.time })
 }
 
 // The message is repeated or late, going only by those that were received before it.
@@ -101,8 +110,8 @@ pub fn Assembler.is_repeat(self, message: Message) -> Bool {
   // A feed that's in order loses nothing, whatever its times.
   claim if @previous is some(previous) and follows(previous, message) { not result }
 
-  // While the numbers only go up, no message is ever taken twice.
-  claim if never_restarted(@received) and @received.has(message) { result }
+  // No message is ever taken twice, even after a restart.
+  claim if has_only_clear_restarts(@received) and @received.has(message) { result }
 
   some(previous) = @previous else return false
   step = message.stamp.sequence - previous.stamp.sequence

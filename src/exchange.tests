@@ -179,7 +179,7 @@ fn Exchange.send_event(edit self, event: Event) {
   if not (is_whole and event.is_finished) { return }
   if is_snapshot or @known is not none {
     if event.conflict is some(reason) {
-      @mark_stale(reason)
+      @mark_stale(@sequence, @time, reason)
     } else {
       @known = ("{@sequence} {@time}", @best_levels())
     }
@@ -210,6 +210,10 @@ fn Exchange.send(edit self, body: Str, ends_event: Bool) -> Bool {
   if @one_in(1000) { @cut_short(sent) }  // A good copy follows, so this leaves no gap.
   @deliver(sent)
   if @one_in(20) { @deliver_stray(@delivered[@rng.below(@delivered.size)]) }
+  if @one_in(100) and @delivered.last_where(past => past.sequence == @sequence + 1) is some(twin) {
+    @deliver_stray(twin)
+  }
+
   if @one_in(3) { @deliver_late() }
   true
 }
@@ -247,7 +251,7 @@ fn Exchange.deliver(edit self, sent: Sent) {
     @mark_due()
   }
 
-  if @break_before(sent) is some(reason) { @mark_stale(reason) }
+  if @break_before(sent) is some(reason) { @mark_stale(sent.sequence, sent.time, reason) }
   if @is_restarting and sent.time > @latest_delivered_time {
     @restart_time = @latest_delivered_time + 1
   }
@@ -271,17 +275,15 @@ fn Exchange.break_before(self, sent: Sent) -> Text? {
   if is_snapshot and @session.is_inside_event { "unfinished_event" } else { none }
 }
 
-// A message that's out of its turn should change nothing.
+// A message that's out of its turn should never be used.
 fn Exchange.deliver_stray(edit self, sent: Sent) {
-  // One from an earlier numbering that has the very next number couldn't be told from the real one.
-  if sent.sequence == @sequence + 1 { return }
+  if @delivered.last() is some(last) and sent != last and sent.sequence - last.sequence is 0 | 1 {
+    // If the times of the numberings overlap, it couldn't be told from the next message or a
+    // restart.
+    if sent.time >= @restart_time { return }
 
-  // Nor, if the times of the numberings overlap, could one with the last number from a new restart.
-  if @delivered.last() is some(last)
-      and sent.sequence == last.sequence
-      and sent != last
-      and sent.time >= @restart_time {
-    return
+    // Otherwise only its time gives it away, and the reader can't be sure of the clock.
+    if sent.sequence > last.sequence { @mark_stale(sent.sequence, sent.time, "ambiguous") }
   }
 
   @session.lines.push(sent.line)
@@ -302,9 +304,9 @@ fn Exchange.mark_due(edit self) {
   @shown = view
 }
 
-fn Exchange.mark_stale(edit self, reason: Str) {
+fn Exchange.mark_stale(edit self, sequence: Int, time: Int, reason: Str) {
   @mark_due()
-  @session.notices.push(:stale("stale {@sequence} {@time} {reason}"))
+  @session.notices.push(:stale("stale {sequence} {time} {reason}"))
   @known = none
   @shown = none
 }
@@ -322,7 +324,7 @@ test "the exchange draws every kind of fault, and still has plenty to publish" {
   }
 
   expect reasons.keys().sorted() == [
-    "duplicate_order", "gap", "no_snapshot", "overfill", "restart", "unfinished_event",
+    "ambiguous", "duplicate_order", "gap", "no_snapshot", "overfill", "restart", "unfinished_event",
     "unknown_order",
   ]
   expect publication_count > 300
