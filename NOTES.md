@@ -40,7 +40,7 @@ SPEC.md is a short brief. These are the choices that its owner may want to chang
   isn't after the latest seen. So a late message never mends a gap, a late trade is dropped, and an
   old snapshot isn't fresh. An old number with a newer time is a `restart`.
 - After such a restart, a message is also ignored if neither its number nor its time is beyond those
-  seen before the restart. But the message with the very next number is never ignored.
+  seen before the restart. If it has the very next number, the view goes stale as `ambiguous`.
 - A message with the last one's number is ignored if it says the same, and is otherwise a `restart`.
 - Slices are cut at multiples of their length, which is a whole number of microseconds. An event
   goes with the slice of its last message. A time that goes backward is accepted.

@@ -67,7 +67,8 @@ The view starts out stale and empty. Apply the lines in order, and use the view 
 
 REASON is `gap`, `restart` (the numbering began again), `no_snapshot` (the feed began without one)
 or `unfinished_event` (a snapshot cut into one). If an event contradicts the book, it's
-`unknown_order`, `duplicate_order` or `overfill`.
+`unknown_order`, `duplicate_order` or `overfill`. It's `ambiguous` if a message was ignored as old,
+but could be new if the exchange's clock is wrong.
 
 Trades from whole events that arrive while the view is stale are held, and follow the next `live`.
 

@@ -93,7 +93,12 @@ pub spec fn is_old(received: [Message], message: Message) -> Bool {
     and (message == previous
       or (message.stamp.sequence < previous.stamp.sequence
         and have_reached(received, message.stamp))
-      or (have_reached(before_restart(received), message.stamp) and not follows(previous, message)))
+      or have_reached(before_restart(received), message.stamp))
+}
+
+// Though the message looks old, it could be new and stamped by a clock that was set back.
+pub spec fn could_be_new(received: [Message], message: Message) -> Bool {
+  received.last() is some(previous) and follows(previous, message)
 }
 
 pub fn Assembler.new() -> Assembler {
@@ -107,17 +112,27 @@ pub fn Assembler.new() -> Assembler {
 pub fn Assembler.is_repeat(self, message: Message) -> Bool {
   claim result == is_old(@received, message)
 
-  // A feed that's in order loses nothing, whatever its times.
-  claim if @previous is some(previous) and follows(previous, message) { not result }
+  // A feed that's in order loses nothing, unless its clock goes back to before a restart.
+  claim if @previous is some(previous)
+      and follows(previous, message)
+      and every earlier in before_restart(@received) { earlier.stamp.time < message.stamp.time } {
+    not result
+  }
 
   // No message is ever taken twice, even after a restart.
   claim if has_only_clear_restarts(@received) and @received.has(message) { result }
 
   some(previous) = @previous else return false
   step = message.stamp.sequence - previous.stamp.sequence
-  if step == 1 { return false }
   if @predates_restart(message.stamp) { return true }
   if step == 0 { message == previous } else { step < 0 and message.stamp.time <= @peak.time }
+}
+
+// Says of a repeat whether the book can no longer be trusted without it.
+pub fn Assembler.is_ambiguous(self, message: Message) -> Bool {
+  claim result == could_be_new(@received, message)
+
+  @previous is some(previous) and message.stamp.sequence - previous.stamp.sequence == 1
 }
 
 fn Assembler.predates_restart(self, stamp: Stamp) -> Bool {

@@ -38,6 +38,7 @@ type Exchange {
   // The numbering has begun again, and the reader has yet to find out.
   is_restarting: Bool = false,
   restart_time: Int = 0,
+  highest_old_number: Int = 0,
   // The latest event's end that a reader can know the book at, or none while it's stale.
   known: (Text, View)? = none,
   // What the reader was last shown.
@@ -164,7 +165,7 @@ fn Exchange.best_levels(self) -> View {
 
 fn Exchange.send_event(edit self, event: Event) {
   is_snapshot = event.bodies[0] == "snapshot"
-  var is_whole = is_snapshot or not (@was_lost or @is_restarting or @delivered.is_empty())
+  var is_whole = is_snapshot or @is_reader_in_step()
   var trades = List<Text>()
   for at, body in event.bodies {
     if not @send(body, ends_event: event.is_finished and at == event.bodies.size - 1) {
@@ -191,6 +192,7 @@ fn Exchange.send_event(edit self, event: Event) {
 
 // Returns false if the message didn't arrive in its turn.
 fn Exchange.send(edit self, body: Str, ends_event: Bool) -> Bool {
+  if @is_reader_in_step() { @deliver_strays() }
   @sequence += 1
   @tick()
   line = "{@sequence} {@time} {body} {if ends_event { "end" } else { "more" }}"
@@ -207,18 +209,32 @@ fn Exchange.send(edit self, body: Str, ends_event: Bool) -> Bool {
     return false
   }
 
+  // The clock has gone back so far that the reader has to take this for a stray, and so loses it.
+  if @time < @restart_time and @sequence <= @highest_old_number {
+    @deliver_stray(sent)
+    @was_lost = true
+    return false
+  }
+
   if @one_in(1000) { @cut_short(sent) }  // A good copy follows, so this leaves no gap.
   @deliver(sent)
+  true
+}
+
+fn Exchange.deliver_strays(edit self) {
   if @one_in(20) { @deliver_stray(@delivered[@rng.below(@delivered.size)]) }
   if @one_in(100) and @delivered.last_where(past => past.sequence == @sequence + 1) is some(twin) {
     @deliver_stray(twin)
   }
 
   if @one_in(3) { @deliver_late() }
-  true
 }
 
 fn Exchange.one_in(edit self, odds: Int) -> Bool { @rng.below(odds) == 0 }
+
+fn Exchange.is_reader_in_step(self) -> Bool {
+  not (@was_lost or @is_restarting or @delivered.is_empty())
+}
 
 fn Exchange.reuses_last_number(self) -> Bool { @delivered.last()?.sequence == @sequence }
 
@@ -254,6 +270,7 @@ fn Exchange.deliver(edit self, sent: Sent) {
   if @break_before(sent) is some(reason) { @mark_stale(sent.sequence, sent.time, reason) }
   if @is_restarting and sent.time > @latest_delivered_time {
     @restart_time = @latest_delivered_time + 1
+    @highest_old_number = @delivered.map(past => past.sequence).max() else 0
   }
 
   @was_lost = false

@@ -78,6 +78,7 @@ spec fn orders_before(event: [Message], replica: Replica?) -> Map<OrderId, Order
 // Takes the feed's next message, and returns what the reader should be told now.
 pub fn Filter.accept(edit self, message: Message) -> List<Output> {
   spec is_new = not events.is_old(old @assembler.received, message)
+  spec is_in_doubt = not is_new and events.could_be_new(old @assembler.received, message)
   spec whole_event = (old @assembler).event_ended_by(message)
   spec depth = old @publisher.depth
   spec ends_slice = is_new
@@ -90,8 +91,18 @@ pub fn Filter.accept(edit self, message: Message) -> List<Output> {
   claim @publisher.depth == depth and @slice == old @slice
 
   // A repeated or late message is only counted.
-  claim if not is_new {
+  claim if not is_new and not is_in_doubt {
     result.is_empty() and identical(self, Filter { ..old self, repeat_count: @repeat_count })
+  }
+
+  // If it could be new, it still isn't used, but the view goes stale.
+  claim if is_in_doubt {
+    @is_stale() and result.has(:stale(message.stamp, :ambiguous))
+  }
+
+  // The view never stays live without the message that has the very next number.
+  claim if old @assembler.previous is some(previous) and events.follows(previous, message) {
+    @assembler.previous == message or @is_stale()
   }
 
   // The output that the publisher's claims speak of is exactly what's returned.
@@ -150,7 +161,8 @@ pub fn Filter.accept(edit self, message: Message) -> List<Output> {
   // A stale notice always has the cause that it gives.
   claim every output in result {
     if output is :stale(stamp, fault) {
-      is_new and stamp == message.stamp and match fault {
+      stamp == message.stamp and is_new == (fault != :ambiguous) and match fault {
+        :ambiguous => is_in_doubt
         :broken(reason) => events.is_break(old @assembler.previous, message, reason)
         :conflict(conflict) => orders_before(whole_event, old @replica) is some(orders)
           and book.is_first_conflict(orders, updates_in(whole_event), conflict)
@@ -184,6 +196,10 @@ pub fn Filter.accept(edit self, message: Message) -> List<Output> {
   var outputs = List<Output>()
   if @assembler.is_repeat(message) {
     @repeat_count += 1
+    if @assembler.is_ambiguous(message) {
+      go_stale(edit @publisher, edit @replica, message.stamp, :ambiguous, edit outputs)
+    }
+
     return outputs
   }
 

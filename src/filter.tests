@@ -136,7 +136,8 @@ test "repeats from before a restart bring back neither its book nor its trades" 
     ("7 10 snapshot more", ""),
     ("8 10 add 1 buy 10 5 end", ""),
     ("9 11 fill 1 10 1 end", ""),
-    ("2 5 add 1 sell 12 1 end", "ask 12 1; publish 2 5"),
+    ("2 12 add 1 sell 12 1 end", "ask 12 1; publish 2 12"),
+    ("3 5 add 2 sell 12 1 end", "stale 3 5 ambiguous"),
   ])
 }
 

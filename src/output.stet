@@ -4,7 +4,7 @@ import ./events { Break }
 import ./market { Level, Price, Quantity, Side, Stamp }
 
 pub type Output = publication(Publication) | stale(Stamp, Fault)
-pub type Fault = broken(Break) | conflict(Conflict)
+pub type Fault = broken(Break) | conflict(Conflict) | ambiguous
 
 pub data Publication {
   as_of: Stamp,
@@ -52,6 +52,7 @@ fn Fault.word(self) -> Str {
   match self {
     :broken(reason) => reason.name
     :conflict(reason) => reason.name
+    :ambiguous => "ambiguous"
   }
 }
 
