@@ -187,3 +187,25 @@ test "a late message that's taken for a restart doesn't let the repeats after it
     ("5 13 snapshot end", "stale 5 13 gap; live; trade 4 11 10 1; publish 5 13"),
   ])
 }
+
+test "a message that a restart overtook is never joined to the new numbering" {
+  (late, stamp) = each(("3 12 add 1 buy 10 5 end", "3 12"), ("2 12 snapshot more", "2 12"))
+  expect_steps(0s, [
+    ("1 10 snapshot end", "live; publish 1 10"),
+    ("1 20 snapshot more", "stale 1 20 restart"),
+    ("2 20 add 7 sell 12 1 end", "live; ask 12 1; publish 2 20"),
+    (late, "stale {stamp} ambiguous"),
+    ("3 21 add 8 buy 9 1 end", ""),
+  ])
+}
+
+test "a second restart with the clock set back doesn't reach the book of the first" {
+  expect_steps(0s, [
+    ("2 10 snapshot end", "live; publish 2 10"),
+    ("1 20 snapshot more", "stale 1 20 restart"),
+    ("2 19 add 1 buy 10 5 end", "live; bid 10 5; publish 2 19"),
+    ("1 5 snapshot more", ""),
+    ("2 5 add 7 buy 8 1 end", "stale 2 5 ambiguous"),
+    ("3 6 add 8 buy 10 1 end", ""),
+  ])
+}
