@@ -100,8 +100,9 @@ pub fn Filter.accept(edit self, message: Message) -> List<Output> {
     @is_stale() and result.has(:stale(message.stamp, :ambiguous))
   }
 
-  // The view never stays live without the message that has the very next number.
-  claim if old @assembler.previous is some(previous) and events.follows(previous, message) {
+  // The view never stays live without a message that has the last number or the very next.
+  claim if old @assembler.previous is some(previous)
+      and 0 <= message.stamp.sequence - previous.stamp.sequence <= 1 {
     @assembler.previous == message or @is_stale()
   }
 

@@ -1,4 +1,5 @@
 // These tests run the real main on a simulated machine.
+import random
 import server/scenarios { CommandResult, becomes_true, run_command, start_command }
 import ./exchange { Notice, Session, View }
 
@@ -209,5 +210,46 @@ test "the output replays to the exchange's own best levels and trades" (
     expect result.exit_code == if session.unreadable.is_empty() { 0 } else { 1 }
     expect result.stderr.lines().map(line => Text(line)) == warnings(session)
     expect replay(result.stdout) == session.notices
+  })
+}
+
+// The lines of one numbering, whose orders are all at a price of its own, and whose times come
+// after those of lower prices. The true view after each line goes in `truth`.
+fn numbering(price: Int, edit rng: random.Rng, edit truth: Map<Text, View>) -> List<Text> {
+  var lines = List<Text>(), view = View()
+  for sequence in 1..=12 {
+    stamp = "{sequence} {price * 100 + sequence}"
+    if sequence is 1 | 11 or (sequence < 11 and rng.below(4) == 0) {
+      view.clear()
+      lines.push("{stamp} snapshot more")
+    } else {
+      view.increment("bid {price}")
+      lines.push("{stamp} add {price * 100 + sequence} buy {price} 1 end")
+    }
+
+    truth["publish {stamp}"] = view
+  }
+
+  lines
+}
+
+test "every publication is true, whichever old messages arrive after a restart" (seed: Int)
+    with scenarios {
+  var rng = random.new(seed), truth = Map<Text, View>()
+  earlier = numbering(1, edit rng, edit truth)
+  var lines = copy earlier[..1 + rng.below(earlier.size)]
+  for at, line in numbering(2, edit rng, edit truth) {
+    lines.push(line)
+    while at < 10 and rng.below(2) == 0 { lines.push(earlier[rng.below(earlier.size)]) }
+  }
+
+  with_tool(() => {
+    notices = replay(run_command("--slice 0s", input: lines.join("\n")).stdout)
+    for notice in notices {
+      if notice is :published(line, _, view) { expect view == truth[line] }
+    }
+
+    // No stray comes during the last snapshot, so that one brings the book back.
+    expect notices.last() is some(:published(_, _, view)) and view == truth["publish 12 212"]
   })
 }
