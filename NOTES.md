@@ -40,8 +40,12 @@ SPEC.md is a short brief. These are the choices that its owner may want to chang
   isn't after the latest seen. So a late message never mends a gap, a late trade is dropped, and an
   old snapshot isn't fresh. An old number with a newer time is a `restart`.
 - After such a restart, a message is also ignored if neither its number nor its time is beyond those
-  seen before the restart. If it has the very next number, the view goes stale as `ambiguous`.
-- A message with the last one's number is ignored if it says the same, and is otherwise a `restart`.
+  seen before the restart. So is one with the last or the next number, if that's beyond where the old
+  numbering stopped, and it takes the time back to before the new one began.
+- If a message that's ignored has the next number, or has the last one's and differs from it, the
+  view goes stale as `ambiguous`.
+- Any other message with the last one's number is ignored if it says the same, and is otherwise a
+  `restart`.
 - Slices are cut at multiples of their length, which is a whole number of microseconds. An event
   goes with the slice of its last message. A time that goes backward is accepted.
 - When the view goes stale, the whole events before the fault are published first.

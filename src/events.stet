@@ -5,19 +5,27 @@ import ./market { Stamp }
 // The reasons why a message doesn't carry on from the one before it.
 pub type Break = no_snapshot | gap | restart | unfinished_event
 
+// The last restart that had the newest time yet: the messages on each side of it, and the highest
+// number and the latest time before it.
+type Restart { last_old: Stamp, first_new: Stamp, old_peak: Stamp }
+
 pub type Assembler {
   pub readonly previous: Message? = none,
-  // The highest number and the latest time so far, and what they were before the last restart.
+  // The highest number and the latest time so far.
   peak: Stamp = Stamp { sequence: 0, time: 0 },
-  peak_before_restart: Stamp? = none,
+  restart: Restart? = none,
   // The start of the current event. It's empty between events, and in one whose start was missed.
   parts: List<Message> = [],
   pub readonly received: ProofOnly<List<Message>> = proof_only([]),
 }
   claim @previous == @received.last()
   claim is_peak(@peak, @received)
-  claim (@peak_before_restart is none) == before_restart(@received).is_empty()
-  claim if @peak_before_restart is some(peak) { is_peak(peak, before_restart(@received)) }
+  claim (@restart is none) == before_restart(@received).is_empty()
+  claim if @restart is some(restart) {
+    is_peak(restart.old_peak, before_restart(@received))
+      and restart.last_old == before_restart(@received).last()?.stamp
+      and restart.first_new == @received.get(before_restart(@received).size)?.stamp
+  }
   claim if has_only_clear_restarts(@received) and @previous is some(last) {
     every message in @received {
       message == last
@@ -93,12 +101,28 @@ pub spec fn is_old(received: [Message], message: Message) -> Bool {
     and (message == previous
       or (message.stamp.sequence < previous.stamp.sequence
         and have_reached(received, message.stamp))
-      or have_reached(before_restart(received), message.stamp))
+      or have_reached(before_restart(received), message.stamp)
+      or (adjoins(previous, message) and was_overtaken(received, message.stamp)))
+}
+
+// The message has the last number or the very next, so what comes after it would seem to follow on.
+spec fn adjoins(previous: Message, message: Message) -> Bool {
+  message.stamp.sequence == previous.stamp.sequence or follows(previous, message)
+}
+
+// The stamp carries on the old numbering, and takes the time back to before the new one began.
+spec fn was_overtaken(received: [Message], stamp: Stamp) -> Bool {
+  earlier = before_restart(received)
+  earlier.last() is some(last_old)
+    and received.get(earlier.size) is some(first_new)
+    and received.last() is some(previous)
+    and stamp.sequence > last_old.stamp.sequence
+    and stamp.time < first_new.stamp.time <= previous.stamp.time
 }
 
 // Though the message looks old, it could be new and stamped by a clock that was set back.
 pub spec fn could_be_new(received: [Message], message: Message) -> Bool {
-  received.last() is some(previous) and follows(previous, message)
+  received.last() is some(previous) and message != previous and adjoins(previous, message)
 }
 
 pub fn Assembler.new() -> Assembler {
@@ -115,7 +139,7 @@ pub fn Assembler.is_repeat(self, message: Message) -> Bool {
   // A feed that's in order loses nothing, unless its clock goes back to before a restart.
   claim if @previous is some(previous)
       and follows(previous, message)
-      and every earlier in before_restart(@received) { earlier.stamp.time < message.stamp.time } {
+      and if @restart is some(restart) { message.stamp.time >= restart.first_new.time } {
     not result
   }
 
@@ -124,7 +148,14 @@ pub fn Assembler.is_repeat(self, message: Message) -> Bool {
 
   some(previous) = @previous else return false
   step = message.stamp.sequence - previous.stamp.sequence
-  if @predates_restart(message.stamp) { return true }
+  if @restart is some(restart) {
+    if restart.came_after(message.stamp) { return true }
+
+    // One that's further ahead is left to show as a gap. Otherwise a wild time on the restart's own
+    // message would have all the later ones ignored.
+    if step is 0 | 1 and restart.overtook(message.stamp, previous.stamp) { return true }
+  }
+
   if step == 0 { message == previous } else { step < 0 and message.stamp.time <= @peak.time }
 }
 
@@ -132,11 +163,16 @@ pub fn Assembler.is_repeat(self, message: Message) -> Bool {
 pub fn Assembler.is_ambiguous(self, message: Message) -> Bool {
   claim result == could_be_new(@received, message)
 
-  @previous is some(previous) and message.stamp.sequence - previous.stamp.sequence == 1
+  some(previous) = @previous else return false
+  message != previous and message.stamp.sequence - previous.stamp.sequence is 0 | 1
 }
 
-fn Assembler.predates_restart(self, stamp: Stamp) -> Bool {
-  @peak_before_restart is some(peak) and stamp.sequence <= peak.sequence and stamp.time <= peak.time
+fn Restart.came_after(self, stamp: Stamp) -> Bool {
+  stamp.sequence <= @old_peak.sequence and stamp.time <= @old_peak.time
+}
+
+fn Restart.overtook(self, stamp: Stamp, previous: Stamp) -> Bool {
+  stamp.sequence > @last_old.sequence and stamp.time < @first_new.time <= previous.time
 }
 
 pub spec fn is_break(previous: Message?, message: Message, reason: Break) -> Bool {
@@ -219,7 +255,10 @@ pub fn Assembler.add(edit self, message: Message) -> List<Message>? {
   if begins_event or not @parts.is_empty() { @parts.push(message) }
 
   stamp = message.stamp
-  if reason == :restart and stamp.time > @peak.time { @peak_before_restart = @peak }
+  if reason == :restart and stamp.time > @peak.time and @previous is some(previous) {
+    @restart = Restart { last_old: previous.stamp, first_new: stamp, old_peak: @peak }
+  }
+
   @peak = Stamp { sequence: max(@peak.sequence, stamp.sequence), time: max(@peak.time, stamp.time) }
   @previous = message
   @received = proof_only(@received + [message])

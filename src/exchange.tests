@@ -39,6 +39,8 @@ type Exchange {
   is_restarting: Bool = false,
   restart_time: Int = 0,
   highest_old_number: Int = 0,
+  last_old_number: Int = 0,
+  first_new_time: Int = 0,
   // The latest event's end that a reader can know the book at, or none while it's stale.
   known: (Text, View)? = none,
   // What the reader was last shown.
@@ -210,8 +212,12 @@ fn Exchange.send(edit self, body: Str, ends_event: Bool) -> Bool {
   }
 
   // The clock has gone back so far that the reader has to take this for a stray, and so loses it.
-  if @time < @restart_time and @sequence <= @highest_old_number {
+  if @seems_to_predate_restart(sent) {
     @deliver_stray(sent)
+
+    // If that hid a restart, the next number could pass for the old numbering's, so it's skipped.
+    if @is_restarting { @sequence += 1 }
+    @is_restarting = false
     @was_lost = true
     return false
   }
@@ -234,6 +240,13 @@ fn Exchange.one_in(edit self, odds: Int) -> Bool { @rng.below(odds) == 0 }
 
 fn Exchange.is_reader_in_step(self) -> Bool {
   not (@was_lost or @is_restarting or @delivered.is_empty())
+}
+
+fn Exchange.seems_to_predate_restart(self, sent: Sent) -> Bool {
+  last = @delivered.last() else return false
+  (sent.time < @restart_time and sent.sequence <= @highest_old_number)
+    or (sent.time < @first_new_time <= last.time
+      and @last_old_number < sent.sequence <= last.sequence + 1)
 }
 
 fn Exchange.reuses_last_number(self) -> Bool { @delivered.last()?.sequence == @sequence }
@@ -271,6 +284,8 @@ fn Exchange.deliver(edit self, sent: Sent) {
   if @is_restarting and sent.time > @latest_delivered_time {
     @restart_time = @latest_delivered_time + 1
     @highest_old_number = @delivered.map(past => past.sequence).max() else 0
+    @last_old_number = @delivered.last()?.sequence else 0
+    @first_new_time = sent.time
   }
 
   @was_lost = false
@@ -297,10 +312,10 @@ fn Exchange.deliver_stray(edit self, sent: Sent) {
   if @delivered.last() is some(last) and sent != last and sent.sequence - last.sequence is 0 | 1 {
     // If the times of the numberings overlap, it couldn't be told from the next message or a
     // restart.
-    if sent.time >= @restart_time { return }
+    if not @seems_to_predate_restart(sent) { return }
 
     // Otherwise only its time gives it away, and the reader can't be sure of the clock.
-    if sent.sequence > last.sequence { @mark_stale(sent.sequence, sent.time, "ambiguous") }
+    @mark_stale(sent.sequence, sent.time, "ambiguous")
   }
 
   @session.lines.push(sent.line)

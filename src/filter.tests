@@ -168,7 +168,7 @@ test "a replay of the old numbering changes no level of the new book, and sends 
     ("2 11 add 1 buy 10 5 end", "bid 10 5; publish 2 11"),
     ("3 12 fill 1 10 1 end", "trade 3 12 10 1; bid 10 4; publish 3 12"),
     ("1 20 snapshot end", "stale 1 20 restart; live; publish 1 20"),
-    ("1 10 snapshot end", ""),
+    ("1 10 snapshot end", "stale 1 10 ambiguous"),
     ("2 11 add 1 buy 10 5 end", "stale 2 11 ambiguous"),
     ("3 12 fill 1 10 1 end", ""),
     ("2 21 trade 9 1 end", ""),
@@ -207,5 +207,15 @@ test "a second restart with the clock set back doesn't reach the book of the fir
     ("1 5 snapshot more", ""),
     ("2 5 add 7 buy 8 1 end", "stale 2 5 ambiguous"),
     ("3 6 add 8 buy 10 1 end", ""),
+  ])
+}
+
+test "a wild time on a restart's own message doesn't shut out later snapshots" {
+  expect_steps(0s, [
+    ("1 10 snapshot end", "live; publish 1 10"),
+    ("1 999 snapshot end", "stale 1 999 restart; live; publish 1 999"),
+    ("2 20 heartbeat end", "stale 2 20 ambiguous"),
+    ("3 21 snapshot more", "stale 3 21 gap"),
+    ("4 21 add 1 buy 10 5 end", "live; bid 10 5; publish 4 21"),
   ])
 }
