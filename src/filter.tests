@@ -219,3 +219,15 @@ test "a wild time on a restart's own message doesn't shut out later snapshots" {
     ("4 21 add 1 buy 10 5 end", "live; bid 10 5; publish 4 21"),
   ])
 }
+
+test "a restart that a wild time hides makes the view stale at its first snapshot" {
+  expect_steps(0s, [
+    ("1 10 snapshot end", "live; publish 1 10"),
+    ("2 999 add 1 buy 10 5 end", "bid 10 5; publish 2 999"),
+    ("3 11 heartbeat end", ""),
+    ("1 20 snapshot end", "stale 1 20 ambiguous"),
+    ("2 21 heartbeat end", ""),
+    ("4 23 add 2 buy 10 1 end", ""),
+    ("5 24 snapshot end", "live; publish 5 24"),
+  ])
+}
