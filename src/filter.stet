@@ -106,6 +106,14 @@ pub fn Filter.accept(edit self, message: Message) -> List<Output> {
     @assembler.previous == message or @is_stale()
   }
 
+  // Nor without a snapshot that it has never had, and that's later than the last message.
+  claim if message.body is :snapshot
+      and not (old @assembler.received).has(message)
+      and old @assembler.previous is some(previous)
+      and message.stamp.time > previous.stamp.time {
+    @assembler.previous == message or @is_stale()
+  }
+
   // The output that the publisher's claims speak of is exactly what's returned.
   claim @publisher.sent == old @publisher.sent + result
 
