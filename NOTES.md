@@ -43,7 +43,8 @@ SPEC.md is a short brief. These are the choices that its owner may want to chang
   seen before the restart. So is one with the last or the next number, if that's beyond where the old
   numbering stopped, and it takes the time back to before the new one began.
 - If a message that's ignored has the next number, or has the last one's and differs from it, the
-  view goes stale as `ambiguous`.
+  view goes stale as `ambiguous`. So it does for a snapshot with a later time than the last message,
+  unless it's a repeat of the last snapshot.
 - Any other message with the last one's number is ignored if it says the same, and is otherwise a
   `restart`.
 - Slices are cut at multiples of their length, which is a whole number of microseconds. An event

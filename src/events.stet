@@ -14,11 +14,13 @@ pub type Assembler {
   // The highest number and the latest time so far.
   peak: Stamp = Stamp { sequence: 0, time: 0 },
   restart: Restart? = none,
+  last_snapshot: Message? = none,
   // The start of the current event. It's empty between events, and in one whose start was missed.
   parts: List<Message> = [],
   pub readonly received: ProofOnly<List<Message>> = proof_only([]),
 }
   claim @previous == @received.last()
+  claim @last_snapshot == last_snapshot_in(@received)
   claim is_peak(@peak, @received)
   claim (@restart is none) == before_restart(@received).is_empty()
   claim if @restart is some(restart) {
@@ -122,7 +124,18 @@ spec fn was_overtaken(received: [Message], stamp: Stamp) -> Bool {
 
 // Though the message looks old, it could be new and stamped by a clock that was set back.
 pub spec fn could_be_new(received: [Message], message: Message) -> Bool {
-  received.last() is some(previous) and message != previous and adjoins(previous, message)
+  received.last() is some(previous)
+    and ((message != previous and adjoins(previous, message))
+      or (message.body is :snapshot
+        and message != last_snapshot_in(received)
+        and message.stamp.time > previous.stamp.time))
+}
+
+spec fn last_snapshot_in(received: [Message]) -> Message? {
+  claim if result is some(snapshot) { received.has(snapshot) }
+
+  last = try received.last()
+  if last.body is :snapshot { last } else { last_snapshot_in(received[..received.size - 1]) }
 }
 
 pub fn Assembler.new() -> Assembler {
@@ -164,7 +177,13 @@ pub fn Assembler.is_ambiguous(self, message: Message) -> Bool {
   claim result == could_be_new(@received, message)
 
   some(previous) = @previous else return false
-  message != previous and message.stamp.sequence - previous.stamp.sequence is 0 | 1
+  if message.stamp.sequence - previous.stamp.sequence is 0 | 1 { return message != previous }
+
+  // This is how a restart looks after a wild time. Other kinds of message aren't judged so, or each
+  // repeat on a feed with a jittery clock could make the view stale.
+  message.body is :snapshot
+    and message != @last_snapshot
+    and message.stamp.time > previous.stamp.time
 }
 
 fn Restart.came_after(self, stamp: Stamp) -> Bool {
@@ -260,6 +279,7 @@ pub fn Assembler.add(edit self, message: Message) -> List<Message>? {
   }
 
   @peak = Stamp { sequence: max(@peak.sequence, stamp.sequence), time: max(@peak.time, stamp.time) }
+  if message.body is :snapshot { @last_snapshot = message }
   @previous = message
   @received = proof_only(@received + [message])
 

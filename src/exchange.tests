@@ -296,8 +296,10 @@ fn Exchange.deliver(edit self, sent: Sent) {
   @session.is_inside_event = sent.line.ends_with("more")
 }
 
+fn Sent.is_snapshot(self) -> Bool { @line.contains("snapshot") }
+
 fn Exchange.break_before(self, sent: Sent) -> Text? {
-  is_snapshot = sent.line.contains("snapshot")
+  is_snapshot = sent.is_snapshot()
   if @delivered.is_empty() {
     return if is_snapshot { none } else { "no_snapshot" }
   }
@@ -309,12 +311,17 @@ fn Exchange.break_before(self, sent: Sent) -> Text? {
 
 // A message that's out of its turn should never be used.
 fn Exchange.deliver_stray(edit self, sent: Sent) {
-  if @delivered.last() is some(last) and sent != last and sent.sequence - last.sequence is 0 | 1 {
+  last = @delivered.last() else panic("a stray comes after some other message")
+  if sent != last and sent.sequence - last.sequence is 0 | 1 {
     // If the times of the numberings overlap, it couldn't be told from the next message or a
     // restart.
     if not @seems_to_predate_restart(sent) { return }
 
     // Otherwise only its time gives it away, and the reader can't be sure of the clock.
+    @mark_stale(sent.sequence, sent.time, "ambiguous")
+  } else if sent.is_snapshot()
+      and sent.time > last.time
+      and sent != @delivered.last_where(past => past.is_snapshot()) {
     @mark_stale(sent.sequence, sent.time, "ambiguous")
   }
 

@@ -155,7 +155,7 @@ test "a restart that a wild time hides is caught before its messages reach the o
   expect_steps(0s, [
     ("1 999 snapshot more", ""),
     ("2 10 add 1 buy 10 5 end", "live; bid 10 5; publish 2 10"),
-    ("1 20 snapshot more", ""),
+    ("1 20 snapshot more", "stale 1 20 ambiguous"),
     ("2 20 add 7 buy 8 1 end", "stale 2 20 restart"),
     ("3 21 add 8 buy 10 1 end", ""),
     ("4 22 snapshot end", "live; publish 4 22"),
@@ -229,5 +229,16 @@ test "a restart that a wild time hides makes the view stale at its first snapsho
     ("2 21 heartbeat end", ""),
     ("4 23 add 2 buy 10 1 end", ""),
     ("5 24 snapshot end", "live; publish 5 24"),
+  ])
+}
+
+test "repeats on a feed with a jittery clock leave the view live" {
+  expect_steps(0s, [
+    ("1 12 snapshot more", ""),
+    ("2 11 add 1 buy 10 5 end", "live; bid 10 5; publish 2 11"),
+    ("3 10 heartbeat end", ""),
+    ("1 12 snapshot more", ""),
+    ("2 11 add 1 buy 10 5 end", ""),
+    ("4 13 cancel 1 end", "bid 10 0; publish 4 13"),
   ])
 }
