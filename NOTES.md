@@ -8,6 +8,8 @@ SPEC.md is a short brief. These are the choices that its owner may want to chang
    first publication after the snapshot. If no snapshot comes, they are never published.
 2. **What happens to a trade whose event was cut by a gap?** It's dropped, since publishing it would
    publish half an event. That includes the first event after a gap, whose start may have been lost.
+   The same goes for the first event of the feed or after a restart, unless it's a snapshot. If the
+   numbering is known to begin at 0, or at 1, an event with that number could be kept.
 3. **Which feed is it?** The brief names no exchange, so the input is a text format of our own, for
    one instrument. Snapshots and heartbeats take sequence numbers like any other message. A feed
    with a separate recovery channel has to be merged into one stream first.
@@ -15,16 +17,25 @@ SPEC.md is a short brief. These are the choices that its owner may want to chang
    output. On a quiet live feed, the last slice waits for the next message or heartbeat.
 5. **How is a restart of the numbering known?** The format has no session id, so only by numbers and
    times. A session id on each line would settle all of these:
-   - If the clock is set back too, or an earlier time was far in the future, the new messages look
-     like repeats. They're ignored, with their trades, and `stale` only comes once their number
-     reaches the last one's or their time is the newest. If just that message is lost, or is an
-     exact copy of the last, the restart goes unseen and the levels are wrong.
-   - A stray message of the old numbering is taken as new if it has the very next number, or a number
-     or a time beyond those seen before the restart. If the restart's time wasn't the newest, so is
-     any whose number isn't below the last one's. An old snapshot or trade may then be published.
+   - If the clock is set back too, the new messages look like repeats. They're ignored, with their
+     trades, and `stale` only comes once their number reaches the last one's or their time is the
+     newest. If just that message is lost, or is an exact copy of the last, the restart goes unseen
+     and the levels are wrong. So it does if every message up to that number is lost.
+   - After one time far in the future, each later restart is ignored in the same way, except that the
+     view goes stale at its first snapshot. It can't be live again until the numbers catch up.
+   - If a restart's time wasn't the newest, a stray message of the old numbering is taken as new
+     unless its number is below the last one's. Levels may be wrong, and a trade sent twice.
+   - A late message of the old numbering is taken for a gap if its number is ahead of the next, and
+     its number or time is beyond those seen before the restart. An old snapshot may then go live,
+     until the new numbering shows as another `restart`.
    - After a restart, a gap looks like a stray message if its time is from before the restart. Then
-     `stale` only comes once a number or a time is beyond those seen before the restart.
-   - A late message with the newest time yet is taken for a restart.
+     `stale` only comes once a number or a time is beyond those seen before the restart. The
+     alternative is to go stale at every stray.
+   - If the clock goes back to before a restart, sound messages are dropped as `ambiguous`, with
+     their trades. Using them would let a replay of the old numbering into the book.
+   - An `ambiguous` message doesn't break the event that it arrives in. If it was really a second
+     restart's, and the next message looks new, parts of two events or snapshots are joined.
+   - A late message with the newest time yet is taken for a restart, so a late snapshot may go live.
 
 ## Rules that must always hold
 1. If I replay the output, then at each publication I have exactly the true best levels and
@@ -62,4 +73,5 @@ SPEC.md is a short brief. These are the choices that its owner may want to chang
 - A line that can't be read doesn't make the view stale by itself. The gap that it leaves does.
 - At the end of the input, standard error tells of ignored messages, an unfinished event and trades
   that are still held. None of those changes the exit code.
-- Nothing limits the number of orders, the size of an event or the number of held trades but memory.
+- A file is read only as far as it reached when it was opened. To follow one, pipe it in.
+- Only memory limits the number of orders, the size of a line or an event, and the held trades.

@@ -73,7 +73,8 @@ but could be new if the exchange's clock is wrong.
 Trades from whole events that arrive while the view is stale are held, and follow the next `live`.
 
 The exit code is 0 even if there were gaps. It's 1 if some lines couldn't be read, each of which is
-reported and skipped, 2 for a wrong option or unreadable input, and 3 if output was lost.
+reported and skipped, 2 for a wrong option or unreadable input, and 3 if output was lost. If the
+reader closes the pipe, it's 141.
 
 ## What's proved
 
@@ -85,21 +86,24 @@ These hold of what the filter returns, for every sequence of messages:
   missing, up to the end of an event. So half an event is never published. Each message changes its
   order as the table of input says.
 - Each trade of a whole event is published or still held, once, unmerged and in order, with its own
-  message's number, time, price and quantity, and no other trade is. After a gap, an event counts as
-  whole only if its start is certain.
+  message's number, time, price and quantity, and no other trade is. At the start of the feed, and
+  after a gap or a restart, the first event counts as whole only if it's a snapshot.
 - When a slice ends, the input ends or the view is about to go stale, a book that isn't stale is
   published with all the trades that are held, unless the reader has all of that already. With
   `--slice 0s`, that's at the end of each event. Nothing is published at any other time.
 - A publication says `live` just when it ends a stale spell, and otherwise has a trade or a change.
   No level is in it twice, out of order, or with the total that the reader already has.
 - Among the messages that aren't ignored, each gap, restart, start without a snapshot, snapshot that
-  cuts into an event, and event that contradicts a known book is announced. The view goes stale for
-  nothing else, and the reason given is the right one.
+  cuts into an event, and event that contradicts a known book is announced. So is each ignored
+  message that NOTES.md's rules call `ambiguous`. The view goes stale for nothing else, and the
+  reason given is the right one.
+- The view never stays live without a message that has the last number or the very next, or without
+  a new snapshot that's later than the last message.
 - No price is then published until a whole snapshot arrives. One that doesn't contradict itself
   always brings the book back.
-- A message is ignored just when NOTES.md's rules call it repeated or late, and is then only counted.
-  The message with the very next number is never ignored. Unless the numbering restarts, no message
-  is taken twice.
+- A message is ignored just when NOTES.md's rules call it repeated or late, and is then never used.
+  The one with the very next number is taken, unless its time is from before a `restart`. No message
+  is taken twice, as long as each `restart` came with the newest time yet.
 
 Of the command itself, it's proved that the filter gets the depth, the slice and the messages that
 were parsed, and that all it returns is handed on to be written, unless a write fails. No index or
@@ -117,7 +121,9 @@ from a repeat or a gap, and in a few cases they don't. Question 5 in NOTES.md li
 One test runs the whole command on a made-up exchange, and compares every publication and `stale`
 line with that exchange's own book, trades and faults. It loses, repeats, delays and damages
 messages, restarts its numbering, sets its clock back, contradicts its book and cuts into events
-with a snapshot. Of the cases in question 5, it only draws the restart that's announced late.
+with a snapshot. Of the cases in question 5, it only draws the restart that's announced late and the
+sound message that's dropped, and it expects what NOTES.md says of them. Another test knows none of
+those rules. It mixes old messages in after a restart, and checks that each publication is true.
 
 test/large.py checks the final levels and the number of trades on large, lossless feeds. With 10
 million messages, the default options handled about 2 million a second.
