@@ -28,6 +28,7 @@ data OutputLost { cause: io.Error }
 fn send(outputs: [Output], write: fn([u8]) fails io.Error) {
   if outputs.is_empty() { return }
   var text = ""
+  text.reserve(128)  // Most publications fit, so the text doesn't have to grow in steps.
   for output in outputs { output.write(edit text) }
   write(text) catch cause { fail OutputLost { cause } }
 }
