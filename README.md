@@ -37,8 +37,10 @@ with `#`, are skipped.
 
     SEQUENCE TIME MESSAGE end|more
 
-SEQUENCE goes up by 1 with every message. TIME is the exchange's, in nanoseconds since a fixed
-moment such as 1970. `end` marks an event's last message, and `more` the others.
+SEQUENCE is `SESSION:NUMBER`, such as `2027010701:42`, or a plain number, which is of session 0.
+Each part is a whole number from 0 to 2^63 - 1, and the number goes up by 1 with every message. TIME
+is the exchange's, in nanoseconds since a fixed moment such as 1970. `end` marks an event's last
+message, and `more` the others.
 
 | MESSAGE | Meaning |
 |-|-|
@@ -64,6 +66,8 @@ The view starts out stale and empty. Apply the lines in order, and use the view 
 | `bid PRICE TOTAL`, `ask PRICE TOTAL` | The level's new total. With 0, remove it: it has emptied, or is no longer among the best. |
 | `publish SEQUENCE TIME` | The view is now exact, as of that message. |
 | `stale SEQUENCE TIME REASON` | Forget every level. Trades near this message may have been lost. |
+
+SEQUENCE is written as in the input, without leading zeros, and as a plain number in session 0.
 
 REASON is `gap`, `restart` (the numbering began again), `no_snapshot` (the feed began without one)
 or `unfinished_event` (a snapshot cut into one). If an event contradicts the book, it's

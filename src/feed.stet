@@ -30,7 +30,7 @@ pub fn parse(line: [u8]) -> Message? {
   if line.trim_start().first() is none | some('#') { return none }
 
   var fields = Fields { rest: line.utf8() else fail Problem.not_utf8 }
-  sequence = fields.number() else fail Problem.bad_sequence
+  (session, sequence) = fields.sequence() else fail Problem.bad_sequence
   time = fields.number() else fail Problem.bad_time
   body = fields.body()
 
@@ -41,7 +41,7 @@ pub fn parse(line: [u8]) -> Message? {
     else => fail Problem.bad_ending
   }
 
-  Message { stamp: Stamp { sequence, time }, body, ends_event }
+  Message { stamp: Stamp { session, sequence, time }, body, ends_event }
 }
 
 type Fields { rest: Str }
@@ -67,6 +67,15 @@ fn Fields.word(edit self) -> Str {
   end = text.find_in(blanks) else text.size
   @rest = text[end..]
   text[..end]
+}
+
+// Reads SESSION:NUMBER, or a plain number, which is of session 0.
+fn Fields.sequence(edit self) -> (Unsigned, Unsigned)? {
+  word = @word()
+  if word.parse_digits(10) is some(number) { return (0, number) }
+
+  (session, number) = word.cut(':')
+  (try session.parse_digits(10), try number?.parse_digits(10))
 }
 
 fn Fields.number(edit self) -> Unsigned? { @word().parse_digits(10) }

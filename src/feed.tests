@@ -7,6 +7,21 @@ test "a line has a stamp, a body and an ending" {
     == Message { stamp: Stamp { sequence: 0, time: 0 }, body: :snapshot, ends_event: false }
 }
 
+test "a sequence number may name its session" {
+  expect parse("2027010701:42 5 heartbeat end")?.stamp
+    == Stamp { session: 2027010701, sequence: 42, time: 5 }
+  expect parse("{each("42", "0:42", "00:042")} 5 heartbeat end")?.stamp
+    == Stamp { session: 0, sequence: 42, time: 5 }
+  expect parse("9223372036854775807:9223372036854775807 5 heartbeat end")?.stamp
+    == Stamp { session: Int.max_value(), sequence: Int.max_value(), time: 5 }
+}
+
+test "a session and its number each have the form and range of a plain number" {
+  part = each("", "a", "-8", "+8", "1.5", "2:1", "9223372036854775808")
+  expect parse("{part}:2 11 heartbeat end") fails :bad_sequence
+  expect parse("7:{part} 11 heartbeat end") fails :bad_sequence
+}
+
 test "each kind of message has its own fields" {
   expect body_of("1 2 add 3 sell -4.25 5 end")
     == Body.add(3, Order { side: :sell, price: -4.25, quantity: 5 })
@@ -33,7 +48,7 @@ test "a wrong field is named" {
 }
 
 test "a line that was cut short is never taken for a message" {
-  line = "12 3400 add 56 buy 78.25 900 more"
+  line = "{each("", "7:")}12 3400 add 56 buy 78.25 900 more"
   expect parse(line[..each(1..line.size)]) fails _
 }
 
@@ -55,9 +70,14 @@ fn line_for(message: Message) -> Text {
   }
 
   ending = if message.ends_event { "end" } else { "more" }
-  "{message.stamp.sequence} {message.stamp.time} {body} {ending}"
+  "{message.stamp.session}:{message.stamp.sequence} {message.stamp.time} {body} {ending}"
 }
 
 test "any message is read back exactly from its line" (message: Message) {
   expect parse(line_for(message)) == message
+}
+
+test "a line with a plain number is read as session 0" (drawn: Message) {
+  message = Message { ..drawn, stamp: Stamp { ..drawn.stamp, session: 0 } }
+  expect parse(line_for(message).trim_prefix("0:")) == message
 }

@@ -9,8 +9,9 @@ pub type Side = buy | sell
 // How many levels of a side are published.
 pub type Depth = Int where it >= 1
 
-// A message's place in the feed: its sequence number, and the exchange's time in nanoseconds.
-pub data Stamp { sequence: Unsigned, time: Unsigned }
+// A message's place in the feed: its session, its sequence number within that session, and the
+// exchange's time in nanoseconds.
+pub data Stamp { session: Unsigned = 0, sequence: Unsigned, time: Unsigned }
 pub type Unsigned = Int where it >= 0
 
 pub data Order { side: Side, price: Price, quantity: Quantity }

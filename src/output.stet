@@ -32,20 +32,30 @@ pub spec fn trades_sent(outputs: [Output]) -> [Trade] {
 pub fn Output.write(self, edit text: Text) {
   match self {
     :publication(publication) => publication.write(edit text)
-    :stale(stamp, fault) => text.add("stale {stamp.sequence} {stamp.time} {fault.word()}\n")
+    :stale(stamp, fault) => {
+      begin_line("stale ", stamp, edit text)
+      text.add(" {fault.word()}\n")
+    }
   }
 }
 
 fn Publication.write(self, edit text: Text) {
   if @is_first { text.add("live\n") }
   for trade in @trades {
-    price = price_text(trade.price)
-    text.add("trade {trade.stamp.sequence} {trade.stamp.time} {price} {trade.quantity}\n")
+    begin_line("trade ", trade.stamp, edit text)
+    text.add(" {price_text(trade.price)} {trade.quantity}\n")
   }
 
   for level in @bids { text.add("bid {price_text(level.price)} {level.total}\n") }
   for level in @asks { text.add("ask {price_text(level.price)} {level.total}\n") }
-  text.add("publish {@as_of.sequence} {@as_of.time}\n")
+  begin_line("publish ", @as_of, edit text)
+  text.push('\n')
+}
+
+fn begin_line(opening: Str, stamp: Stamp, edit text: Text) {
+  text.add(opening)
+  if stamp.session != 0 { text.add("{stamp.session}:") }
+  text.add("{stamp.sequence} {stamp.time}")
 }
 
 fn Fault.word(self) -> Str {

@@ -24,6 +24,25 @@ test "a stale line gives its reason" {
   expect text_of(:stale(stamp, :conflict(:overfill))) == "stale 9 1500 overfill\n"
 }
 
+test "each line gives its own message's session" {
+  later = Stamp { ..stamp, session: 2027010702 }
+  publication = Publication {
+    as_of: later,
+    is_first: false,
+    trades: [stamp, Stamp { ..stamp, session: 7 }].map(at => Trade {
+      stamp: at,
+      price: 1,
+      quantity: 3,
+    }),
+    bids: [],
+    asks: [],
+  }
+
+  expect text_of(:publication(publication))
+    == "trade 9 1500 1 3\ntrade 7:9 1500 1 3\npublish 2027010702:9 1500\n"
+  expect text_of(:stale(later, :broken(:restart))) == "stale 2027010702:9 1500 restart\n"
+}
+
 test "a price has no trailing zeros" {
   prices: List<Price> = [0, 100, -0.5, 0.000000001]
   expect prices.map(price => price_text(price)) == ["0", "100", "-0.5", "0.000000001"]
