@@ -242,3 +242,33 @@ test "repeats on a feed with a jittery clock leave the view live" {
     ("4 13 cancel 1 end", "bid 10 0; publish 4 13"),
   ])
 }
+
+test "a restart with the clock set back doesn't put today's ask with yesterday's bid" {
+  expect_steps(0s, [
+    ("1:1 100 snapshot more", ""),
+    ("1:2 100 add 1 buy 10 5 end", "live; bid 10 5; publish 1:2 100"),
+    ("1:3 101 heartbeat end", ""),
+    ("2:1 50 snapshot more", "stale 2:1 50 restart"),
+    ("2:2 50 add 7 buy 20 1 end", "live; bid 20 1; publish 2:2 50"),
+    ("2:4 52 add 8 sell 21 2 end", "stale 2:4 52 gap"),
+  ])
+}
+
+test "a restart inside a snapshot doesn't join halves of two" {
+  expect_steps(0s, [
+    ("1:8 100 snapshot end", "live; publish 1:8 100"),
+    ("2:1 200 snapshot more", "stale 2:1 200 restart"),
+    ("2:2 200 add 1 buy 5 5 more", ""),
+    ("3:1 50 snapshot more", "stale 3:1 50 restart"),
+    ("3:2 50 add 7 buy 7 1 more", ""),
+    ("3:3 101 add 8 buy 6 1 end", "live; bid 7 1; bid 6 1; publish 3:3 101"),
+  ])
+}
+
+test "a higher session is a restart, whatever its number and time" {
+  stamp = "2:{each(0, 7, 8, 9, 10)} {each(0, 5, 6)}"
+  expect_steps(0s, [
+    ("1:8 5 snapshot end", "live; publish 1:8 5"),
+    ("{stamp} add 1 buy 10 5 end", "stale {stamp} restart"),
+  ])
+}
