@@ -130,6 +130,13 @@ pub fn Filter.accept(edit self, message: Message) -> List<Output> {
   claim trades_sent(result) + @publisher.held_trades
     == old @publisher.held_trades + if is_new { trades_in(whole_event) } else { [] }
 
+  // A new session is announced at its first message to arrive, whatever its number and time.
+  claim if old @assembler.previous is some(previous)
+      and message.stamp.session > previous.stamp.session {
+    result.has(:stale(message.stamp, :broken(:restart)))
+      and (@is_stale() or (message.body is :snapshot and message.ends_event))
+  }
+
   // A missing sequence number always makes the view stale, unless a whole snapshot comes with it.
   claim if is_new
       and old @assembler.previous is some(previous)

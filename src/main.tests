@@ -253,3 +253,56 @@ test "every publication is true, whichever old messages arrive after a restart" 
     expect notices.last() is some(:published(_, _, view)) and view == truth["publish 12 212"]
   })
 }
+
+// The lines of three sessions, whose numbers and times are few and so overlap. Each has its orders
+// at a price of its own. The true view after each event goes in `truth`.
+fn three_sessions(edit rng: random.Rng, edit truth: Map<Text, View>) -> List<Text> {
+  var lines = List<Text>()
+  for session in 1..=3 {
+    first = rng.below(8)
+    var view = View(), ends_event = true
+    for sequence in first..=first + rng.below(10) {
+      stamp = "{session}:{sequence} {rng.below(20)}"
+      var body = "add {session * 100 + sequence} buy {session} 1"
+      if sequence == first or (ends_event and rng.below(4) == 0) {
+        body = "snapshot"
+        view.clear()
+      } else if rng.below(3) == 0 {
+        body = "trade {session} 1"
+      } else {
+        view.increment("bid {session}")
+      }
+
+      ends_event = rng.below(3) > 0
+      lines.push("{stamp} {body} {if ends_event { "end" } else { "more" }}")
+      if ends_event { truth["publish {stamp}"] = view }
+    }
+  }
+
+  lines
+}
+
+// Loses some of the lines, and puts copies of any of them in anywhere.
+fn scrambled(lines: [Text], edit rng: random.Rng) -> List<Text> {
+  var arrived = List<Text>()
+  for line in lines {
+    if rng.below(6) > 0 { arrived.push(line) }
+    while rng.below(6) == 0 { arrived.push(lines[rng.below(lines.size)]) }
+  }
+
+  arrived
+}
+
+test "every publication is true, whatever the clock does and whichever messages arrive" (seed: Int)
+    with scenarios {
+  var rng = random.new(seed)
+  with_tool(() => {
+    for _ in 0..10 {
+      var truth = Map<Text, View>()
+      lines = scrambled(three_sessions(edit rng, edit truth), edit rng)
+      for notice in replay(run_command("--slice 0s", input: lines.join("\n")).stdout) {
+        if notice is :published(line, _, view) { expect view == truth.get(line) }
+      }
+    }
+  })
+}

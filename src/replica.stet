@@ -16,6 +16,9 @@ pub type Replica {
     @book.orders.get(id) == book.order_after(none, id, updates_in(@applied))
   }
 
+  // It never mixes two sessions' orders.
+  claim every message in @applied { message.stamp.session == @as_of.session }
+
 // No message is missing among these, and the last one ends an event.
 pub spec fn is_whole(messages: [Message]) -> Bool {
   messages.size > 0
