@@ -42,7 +42,7 @@ pub type Assembler {
   }
 
 pub spec fn follows(earlier: Message, later: Message) -> Bool {
-  later.stamp.sequence == earlier.stamp.sequence + 1
+  later.stamp.is_next_after(earlier.stamp)
 }
 
 // An event is known to begin at `start`, and the messages from there on are all its own, with none
@@ -82,9 +82,10 @@ spec fn before_restart(received: [Message]) -> [Message] {
   last = received.last() else return []
   earlier = received[..received.size - 1]
   is_restart = earlier.last() is some(previous)
-    and last.stamp.sequence <= previous.stamp.sequence
+    and is_break(previous, last, :restart)
     and every message in earlier { message.stamp.time < last.stamp.time }
-  if is_restart { earlier } else { before_restart(earlier) }
+  if is_restart { return earlier }
+  if earlier.last()?.stamp.session == last.stamp.session { before_restart(earlier) } else { [] }
 }
 
 // Wherever the numbers didn't go up, the time was the newest yet.
@@ -99,12 +100,15 @@ spec fn has_only_clear_restarts(received: [Message]) -> Bool {
 
 // The message is repeated or late, going only by those that were received before it.
 pub spec fn is_old(received: [Message], message: Message) -> Bool {
-  received.last() is some(previous)
-    and (message == previous
-      or (message.stamp.sequence < previous.stamp.sequence
-        and have_reached(received, message.stamp))
-      or have_reached(before_restart(received), message.stamp)
-      or (adjoins(previous, message) and was_overtaken(received, message.stamp)))
+  previous = received.last() else return false
+  if message.stamp.session != previous.stamp.session {
+    return message.stamp.session < previous.stamp.session
+  }
+
+  message == previous
+    or (message.stamp.sequence < previous.stamp.sequence and have_reached(received, message.stamp))
+    or have_reached(before_restart(received), message.stamp)
+    or (adjoins(previous, message) and was_overtaken(received, message.stamp))
 }
 
 // The message has the last number or the very next, so what comes after it would seem to follow on.
@@ -125,6 +129,7 @@ spec fn was_overtaken(received: [Message], stamp: Stamp) -> Bool {
 // Though the message looks old, it could be new and stamped by a clock that was set back.
 pub spec fn could_be_new(received: [Message], message: Message) -> Bool {
   received.last() is some(previous)
+    and message.stamp.session == previous.stamp.session
     and ((message != previous and adjoins(previous, message))
       or (message.body is :snapshot
         and message != last_snapshot_in(received)
@@ -160,6 +165,10 @@ pub fn Assembler.is_repeat(self, message: Message) -> Bool {
   claim if has_only_clear_restarts(@received) and @received.has(message) { result }
 
   some(previous) = @previous else return false
+  if message.stamp.session != previous.stamp.session {
+    return message.stamp.session < previous.stamp.session
+  }
+
   step = message.stamp.sequence - previous.stamp.sequence
   if @restart is some(restart) {
     if restart.came_after(message.stamp) { return true }
@@ -177,6 +186,7 @@ pub fn Assembler.is_ambiguous(self, message: Message) -> Bool {
   claim result == could_be_new(@received, message)
 
   some(previous) = @previous else return false
+  if message.stamp.session != previous.stamp.session { return false }
   if message.stamp.sequence - previous.stamp.sequence is 0 | 1 { return message != previous }
 
   // This is how a restart looks after a wild time. Other kinds of message aren't judged so, or each
@@ -198,8 +208,10 @@ pub spec fn is_break(previous: Message?, message: Message, reason: Break) -> Boo
   some(last) = previous else return reason == :no_snapshot and message.body is not :snapshot
   match reason {
     :no_snapshot => false
-    :gap => message.stamp.sequence > last.stamp.sequence + 1
-    :restart => message.stamp.sequence <= last.stamp.sequence
+    :gap => message.stamp.session == last.stamp.session
+      and message.stamp.sequence > last.stamp.sequence + 1
+    :restart =>
+      message.stamp.session != last.stamp.session or message.stamp.sequence <= last.stamp.sequence
     :unfinished_event =>
       follows(last, message) and not last.ends_event and message.body is :snapshot
   }
@@ -210,6 +222,7 @@ pub fn Assembler.break_before(self, message: Message) -> Break? {
 
   is_snapshot = message.body is :snapshot
   some(previous) = @previous else return if is_snapshot { none } else { :no_snapshot }
+  if message.stamp.session != previous.stamp.session { return :restart }
   step = message.stamp.sequence - previous.stamp.sequence
   if step > 1 { return :gap }
   if step < 1 { return :restart }
@@ -226,7 +239,7 @@ pub spec fn Assembler.is_unbroken_since(self, stamp: Stamp) -> Bool {
     and if @parts.is_empty() {
       previous.ends_event and previous.stamp == stamp
     } else {
-      @parts[0].stamp.sequence == stamp.sequence + 1
+      @parts[0].stamp.is_next_after(stamp)
     }
 }
 
@@ -274,6 +287,7 @@ pub fn Assembler.add(edit self, message: Message) -> List<Message>? {
   if begins_event or not @parts.is_empty() { @parts.push(message) }
 
   stamp = message.stamp
+  if @previous?.stamp.session != stamp.session { @restart = none }
   if reason == :restart and stamp.time > @peak.time and @previous is some(previous) {
     @restart = Restart { last_old: previous.stamp, first_new: stamp, old_peak: @peak }
   }

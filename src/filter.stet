@@ -102,6 +102,7 @@ pub fn Filter.accept(edit self, message: Message) -> List<Output> {
 
   // The view never stays live without a message that has the last number or the very next.
   claim if old @assembler.previous is some(previous)
+      and message.stamp.session == previous.stamp.session
       and 0 <= message.stamp.sequence - previous.stamp.sequence <= 1 {
     @assembler.previous == message or @is_stale()
   }
@@ -110,6 +111,7 @@ pub fn Filter.accept(edit self, message: Message) -> List<Output> {
   claim if message.body is :snapshot
       and not (old @assembler.received).has(message)
       and old @assembler.previous is some(previous)
+      and message.stamp.session >= previous.stamp.session
       and message.stamp.time > previous.stamp.time {
     @assembler.previous == message or @is_stale()
   }
@@ -140,6 +142,7 @@ pub fn Filter.accept(edit self, message: Message) -> List<Output> {
   // A missing sequence number always makes the view stale, unless a whole snapshot comes with it.
   claim if is_new
       and old @assembler.previous is some(previous)
+      and message.stamp.session == previous.stamp.session
       and message.stamp.sequence > previous.stamp.sequence + 1 {
     result.has(:stale(message.stamp, :broken(:gap)))
       and (@is_stale() or (message.body is :snapshot and message.ends_event))
@@ -262,7 +265,7 @@ pub fn Filter.finish(edit self) -> List<Output> {
 fn apply(edit replica: Replica?, event: [Message]) {
   proved require is_whole(event)
   proved require if replica is some(current) and event[0].body is not :snapshot {
-    event[0].stamp.sequence == current.as_of.sequence + 1
+    event[0].stamp.is_next_after(current.as_of)
   }
 
   if event[0].body is :snapshot {

@@ -14,6 +14,10 @@ pub type Depth = Int where it >= 1
 pub data Stamp { session: Unsigned = 0, sequence: Unsigned, time: Unsigned }
 pub type Unsigned = Int where it >= 0
 
+pub spec fn Stamp.is_next_after(self, earlier: Stamp) -> Bool {
+  @session == earlier.session and @sequence == earlier.sequence + 1
+}
+
 pub data Order { side: Side, price: Price, quantity: Quantity }
 
 // The total is wider than a Quantity, so that no number of orders can overflow it.

@@ -70,7 +70,7 @@ pub fn Replica.of(snapshot: [Message]) -> Replica {
 
 // Fails if the event conflicts with the book.
 pub fn Replica.apply(edit self, event: [Message]) {
-  proved require is_whole(event) and event[0].stamp.sequence == @as_of.sequence + 1
+  proved require is_whole(event) and event[0].stamp.is_next_after(@as_of)
   claim succeeds == book.are_allowed(old @book.orders, updates_in(event))
   claim if fails Conflict(conflict) {
     book.is_first_conflict(old @book.orders, updates_in(event), conflict)
