@@ -272,3 +272,28 @@ test "a higher session is a restart, whatever its number and time" {
     ("{stamp} add 1 buy 10 5 end", "stale {stamp} restart"),
   ])
 }
+
+test "a gap shows at once, though the clock has gone back to before a restart" {
+  expect_steps(0s, [
+    ("1:8 100 snapshot end", "live; publish 1:8 100"),
+    ("2:1 200 snapshot end", "stale 2:1 200 restart; live; publish 2:1 200"),
+    ("2:3 90 add 2 buy 6 1 end", "stale 2:3 90 gap"),
+  ])
+}
+
+test "the next message is taken, though the clock has gone back to before a restart" {
+  expect_steps(0s, [
+    ("1:8 100 snapshot end", "live; publish 1:8 100"),
+    ("2:1 200 snapshot end", "stale 2:1 200 restart; live; publish 2:1 200"),
+    ("2:2 90 trade 6 1 end", "trade 2:2 90 6 1; publish 2:2 90"),
+    ("2:4 90 add 2 buy 6 1 end", "stale 2:4 90 gap"),
+  ])
+}
+
+test "a late snapshot doesn't go live, though its time is the newest" {
+  expect_steps(0s, [
+    ("1 10 snapshot end", "live; publish 1 10"),
+    ("3 11 heartbeat end", "stale 3 11 gap"),
+    ("2 12 snapshot end", "stale 2 12 ambiguous"),
+  ])
+}
