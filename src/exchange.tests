@@ -8,7 +8,7 @@ pub type View = Map<Text, Int>
 // What a reader learns at a `publish` or a `stale` line, which is the first field of each.
 pub type Notice = published(line: Text, trades: List<Text>, view: View) | stale(line: Text)
 
-pub data Session {
+pub data Transcript {
   lines: List<Text> = [],
   notices: List<Notice> = [],
   // The numbers of the lines that were cut short.
@@ -21,57 +21,77 @@ pub data Session {
 
 // If the event contradicts the book, `conflict` is the reason that the reader should be given.
 type Event { bodies: List<Text> = [], conflict: Text? = none, is_finished: Bool }
-type Sent { sequence: Int, time: Int, line: Text }
 type Resting { id: Int, is_buy: Bool, price: Int, quantity: Int }
+
+type Sent {
+  // How many messages the exchange had sent before this one, in all of its sessions.
+  place: Int,
+  session: Int,
+  sequence: Int,
+  time: Int,
+  body: Text,
+  // Only the last message of an event has this.
+  outcome: Outcome?,
+}
+
+// The truth about a finished event: where it began, and the best levels after it.
+type Outcome { start: Int, is_snapshot: Bool, trades: List<Text>, conflict: Text?, view: View }
+
+fn Sent.stamp(self) -> Text {
+  if @session == 0 { "{@sequence} {@time}" } else { "{@session}:{@sequence} {@time}" }
+}
+
+fn Sent.line(self) -> Text {
+  "{@stamp()} {@body} {if @ends_event() { "end" } else { "more" }}"
+}
+
+fn Sent.ends_event(self) -> Bool { @outcome is not none }
+fn Sent.is_snapshot(self) -> Bool { @body == "snapshot" }
+
+pub fn transcript(seed: Int, depth: Int, slice_nanos: Int) -> Transcript {
+  var exchange = Exchange { rng: random.new(seed), depth }
+  exchange.session = exchange.rng.below(2)
+  var is_snapshot = not exchange.one_in(4), restart_odds = 25
+  for _ in 0..200 {
+    event = exchange.next_event(is_snapshot)
+    exchange.send_event(event)
+    is_snapshot = not event.is_finished or exchange.one_in(6)
+
+    // One restart often brings another, and so does an event that's never finished.
+    restarts = exchange.one_in(if event.is_finished { restart_odds } else { 2 })
+    restart_odds = if restarts { 3 } else { 25 }
+    if restarts {
+      exchange.restart()
+      is_snapshot = not exchange.one_in(4)
+    }
+  }
+
+  var reader = Reader { slice_nanos }
+  carry(exchange.sent, edit exchange.rng, edit reader)
+  reader.mark_due()
+  reader.transcript
+}
 
 type Exchange {
   rng: random.Rng,
   depth: Int,
-  slice_nanos: Int,
   orders: List<Resting> = [],
-  sequence: Int = 0,
+  session: Int = 0,
+  next_sequence: Int = 1,
   time: Int = 0,
-  delivered: List<Sent> = [],
-  delayed: List<Sent> = [],
-  latest_delivered_time: Int = 0,
-  was_lost: Bool = false,
-  // The numbering has begun again, and the reader has yet to find out.
-  is_restarting: Bool = false,
-  restart_time: Int = 0,
-  highest_old_number: Int = 0,
-  last_old_number: Int = 0,
-  first_new_time: Int = 0,
-  // The latest event's end that a reader can know the book at, or none while it's stale.
-  known: (Text, View)? = none,
-  // What the reader was last shown.
-  shown: View? = none,
-  session: Session = Session {},
+  sent: List<Sent> = [],
 }
 
-pub fn session(seed: Int, depth: Int, slice_nanos: Int) -> Session {
-  var exchange = Exchange { rng: random.new(seed), depth, slice_nanos }
-  var is_snapshot = not exchange.one_in(4)
-  for _ in 0..200 {
-    if exchange.one_in(50) { exchange.restart() }
-    event = exchange.next_event(is_snapshot)
-    exchange.send_event(event)
-    is_snapshot = not event.is_finished or exchange.one_in(6)
-  }
-
-  exchange.mark_due()
-  exchange.session
-}
-
-// The clock may be set back too, which hides the restart until the numbers or the times catch up.
+// The new session has a book of its own. Its numbers and its clock may start anywhere, including
+// just where the old one's left off.
 fn Exchange.restart(edit self) {
-  last = @delivered.last() else return
-  @sequence = 0
-  @is_restarting = true
-  if @one_in(2) { @time = @latest_delivered_time + 1 } else { @time /= 2 }
-
-  // Any other late message of the old numbering couldn't be told from a gap in the new one.
-  latest = @latest_delivered_time
-  @delayed.retain(sent => sent.sequence <= last.sequence and sent.time <= latest)
+  @session += 1 + @rng.below(2)
+  @orders.clear()
+  for _ in 0..@rng.below(6) { _ = @act() }
+  nearby = max(@next_sequence - 2 + @rng.below(4), 0)
+  @next_sequence = [0, 1, nearby, nearby][@rng.below(4)]
+  latest = @sent.map(sent => sent.time).max() else 0
+  @time = [0, @time / 2, @time, latest + 1][@rng.below(4)]
 }
 
 fn Exchange.next_event(edit self, is_snapshot: Bool) -> Event {
@@ -166,194 +186,185 @@ fn Exchange.best_levels(self) -> View {
 }
 
 fn Exchange.send_event(edit self, event: Event) {
-  is_snapshot = event.bodies[0] == "snapshot"
-  var is_whole = is_snapshot or @is_reader_in_step()
+  start = @sent.size
   var trades = List<Text>()
-  for at, body in event.bodies {
-    if not @send(body, ends_event: event.is_finished and at == event.bodies.size - 1) {
-      is_whole = false
+  for body in event.bodies {
+    time = @tick()
+    sent = Sent {
+      place: @sent.size,
+      session: @session,
+      sequence: @next_sequence,
+      time,
+      body,
+      outcome: none,
     }
 
     if body.words().list() is ["fill", _, price, quantity] | ["trade", price, quantity] {
-      trades.push("trade {@sequence} {@time} {price} {quantity}")
+      trades.push("trade {sent.stamp()} {price} {quantity}")
     }
+
+    @sent.push(sent)
+    @next_sequence += 1
   }
 
-  if not (is_whole and event.is_finished) { return }
-  if is_snapshot or @known is not none {
-    if event.conflict is some(reason) {
-      @mark_stale(@sequence, @time, reason)
-    } else {
-      @known = ("{@sequence} {@time}", @best_levels())
-    }
+  if not event.is_finished { return }
+  outcome = Outcome {
+    start,
+    is_snapshot: @sent[start].is_snapshot(),
+    trades,
+    conflict: event.conflict,
+    view: @best_levels(),
   }
 
-  @session.owed_trades.append(trades)
-  if @slice_nanos == 0 { @mark_due() }
-}
-
-// Returns false if the message didn't arrive in its turn.
-fn Exchange.send(edit self, body: Str, ends_event: Bool) -> Bool {
-  if @is_reader_in_step() { @deliver_strays() }
-  @sequence += 1
-  @tick()
-  line = "{@sequence} {@time} {body} {if ends_event { "end" } else { "more" }}"
-  sent = Sent { sequence: @sequence, time: @time, line }
-
-  // A restart would leave no trace if every message were lost, up to the number last delivered.
-  if not @reuses_last_number() and @one_in(50) {
-    @mislay(sent)
-    return false
-  }
-
-  if @is_restarting and not @reuses_last_number() and @time <= @latest_delivered_time {
-    @deliver_stray(sent)
-    return false
-  }
-
-  // The clock has gone back so far that the reader has to take this for a stray, and so loses it.
-  if @seems_to_predate_restart(sent) {
-    @deliver_stray(sent)
-
-    // If that hid a restart, the next number could pass for the old numbering's, so it's skipped.
-    if @is_restarting { @sequence += 1 }
-    @is_restarting = false
-    @was_lost = true
-    return false
-  }
-
-  if @one_in(1000) { @cut_short(sent) }  // A good copy follows, so this leaves no gap.
-  @deliver(sent)
-  true
-}
-
-fn Exchange.deliver_strays(edit self) {
-  if @one_in(20) { @deliver_stray(@delivered[@rng.below(@delivered.size)]) }
-  if @one_in(100) and @delivered.last_where(past => past.sequence == @sequence + 1) is some(twin) {
-    @deliver_stray(twin)
-  }
-
-  if @one_in(3) { @deliver_late() }
+  @sent[@sent.size - 1].outcome = outcome
 }
 
 fn Exchange.one_in(edit self, odds: Int) -> Bool { @rng.below(odds) == 0 }
 
-fn Exchange.is_reader_in_step(self) -> Bool {
-  not (@was_lost or @is_restarting or @delivered.is_empty())
-}
-
-fn Exchange.seems_to_predate_restart(self, sent: Sent) -> Bool {
-  last = @delivered.last() else return false
-  (sent.time < @restart_time and sent.sequence <= @highest_old_number)
-    or (sent.time < @first_new_time <= last.time
-      and @last_old_number < sent.sequence <= last.sequence + 1)
-}
-
-fn Exchange.reuses_last_number(self) -> Bool { @delivered.last()?.sequence == @sequence }
-
-// The clock often stands still, and now and then jumps either way.
-fn Exchange.tick(edit self) {
+// The clock often stands still, and now and then jumps either way, or gives one wild time.
+fn Exchange.tick(edit self) -> Int {
   step = if @one_in(20) { @rng.below(6001) - 3000 } else { @rng.below(3) * 100 }
-
-  // Straight after a loss, a time from before the restart couldn't be told from a late message's.
-  @time = max(@time + step, if @was_lost or @is_restarting { @restart_time } else { 0 })
-
-  // Nor could an exact copy of the last message be told from a repeat.
-  if @reuses_last_number() and @delivered.last()?.time == @time { @time += 1 }
+  @time = max(@time + step, 0)
+  if @one_in(1000) { @time + 1_000_000_000 } else { @time }
 }
 
-// The message is delayed, damaged or simply lost.
-fn Exchange.mislay(edit self, sent: Sent) {
-  @was_lost = true
-  if @one_in(2) { @delayed.push(sent) } else if @one_in(3) { @cut_short(sent) }
+// The faulty line. It loses, delays, damages and repeats messages, whatever the reader has had.
+fn carry(messages: [Sent], edit rng: random.Rng, edit reader: Reader) {
+  var delayed = List<Sent>(), was_mislaid = false
+  for sent in messages {
+    // Losses come in bursts, and often take a session's first message.
+    is_first = sent.place == 0 or messages[sent.place - 1].session != sent.session
+    was_mislaid = rng.below(if was_mislaid or is_first { 3 } else { 70 }) == 0
+    if not was_mislaid {
+      if rng.below(1000) == 0 { reader.receive_cut(sent, 1 + rng.below(4)) }  // This leaves no gap.
+      reader.receive(sent)
+    } else if rng.below(2) == 0 {
+      delayed.push(sent)
+    } else if rng.below(3) == 0 {
+      reader.receive_cut(sent, 1 + rng.below(4))
+    }
+
+    if not delayed.is_empty() and rng.below(3) == 0 {
+      reader.receive(delayed.remove(rng.below(delayed.size)))
+    }
+
+    if rng.below(20) == 0 {
+      reader.receive(drawn_from(messages[..sent.place + 1], edit rng))
+    }
+
+    // This is what a restart that doesn't raise the session sends: an old number on a new message.
+    if reader.taken.last() is some(last) and rng.below(60) == 0 {
+      original = drawn_from(messages[..last.place + 1], edit rng)
+      reader.receive(Sent {
+        ..original,
+        time: max(original.time + (rng.below(5) - 2) * 200, 0),
+        body: [original.body, "snapshot", "trade 1 1"][rng.below(3)],
+      })
+    }
+  }
 }
 
-fn Exchange.cut_short(edit self, sent: Sent) {
-  @session.lines.push(sent.line[..sent.line.size - 1 - @rng.below(4)])
-  @session.unreadable.push(@session.lines.size)
+// Draws any of the messages, and half the time one of the last few.
+fn drawn_from(messages: [Sent], edit rng: random.Rng) -> Sent {
+  choices = if rng.below(2) == 0 { messages.last_items(3) } else { messages }
+  choices[rng.below(choices.size)]
 }
 
-fn Exchange.deliver(edit self, sent: Sent) {
-  if @slice_nanos > 0
-      and @delivered.last() is some(last)
-      and sent.time / @slice_nanos != last.time / @slice_nanos {
-    @mark_due()
+// Works out what the reader should be told. It goes by each message's true place and outcome, where
+// the program has only its line.
+type Reader {
+  slice_nanos: Int,
+  taken: List<Sent> = [],
+  // The place from which it has had every message.
+  unbroken_from: Int = 0,
+  // The latest event's end that it can know the book at, or none while it's stale.
+  known: (Text, View)? = none,
+  // What it was last shown.
+  shown: View? = none,
+  transcript: Transcript = Transcript {},
+}
+
+fn Reader.receive_cut(edit self, sent: Sent, lost_bytes: Int) {
+  line = sent.line()
+  @transcript.lines.push(line[..line.size - lost_bytes])
+  @transcript.unreadable.push(@transcript.lines.size)
+}
+
+fn Reader.receive(edit self, sent: Sent) {
+  @transcript.lines.push(sent.line())
+  if @taken.last() is some(last) {
+    if sent.place <= last.place {
+      @transcript.ignored_count += 1
+      if @is_ambiguous(sent, last) { @mark_stale(sent, "ambiguous") }
+      return
+    }
+
+    if @slice_nanos > 0 and sent.time / @slice_nanos != last.time / @slice_nanos { @mark_due() }
   }
 
-  if @break_before(sent) is some(reason) { @mark_stale(sent.sequence, sent.time, reason) }
-  if @is_restarting and sent.time > @latest_delivered_time {
-    @restart_time = @latest_delivered_time + 1
-    @highest_old_number = @delivered.map(past => past.sequence).max() else 0
-    @last_old_number = @delivered.last()?.sequence else 0
-    @first_new_time = sent.time
+  if @break_before(sent) is some(reason) {
+    @mark_stale(sent, reason)
+    @unbroken_from = sent.place
   }
 
-  @was_lost = false
-  @is_restarting = false
-  @latest_delivered_time = max(@latest_delivered_time, sent.time)
-  @delivered.push(sent)
-  @session.lines.push(sent.line)
-  @session.is_inside_event = sent.line.ends_with("more")
+  @taken.push(sent)
+  @transcript.is_inside_event = not sent.ends_event()
+  if sent.outcome is some(outcome) { @end_event(sent, outcome) }
 }
 
-fn Sent.is_snapshot(self) -> Bool { @line.contains("snapshot") }
-
-fn Exchange.break_before(self, sent: Sent) -> Text? {
-  is_snapshot = sent.is_snapshot()
-  if @delivered.is_empty() {
-    return if is_snapshot { none } else { "no_snapshot" }
-  }
-
-  if @is_restarting { return "restart" }
-  if @was_lost { return "gap" }
-  if is_snapshot and @session.is_inside_event { "unfinished_event" } else { none }
-}
-
-// A message that's out of its turn should never be used.
-fn Exchange.deliver_stray(edit self, sent: Sent) {
-  last = @delivered.last() else panic("a stray comes after some other message")
-  if sent != last and sent.sequence - last.sequence is 0 | 1 {
-    // If the times of the numberings overlap, it couldn't be told from the next message or a
-    // restart.
-    if not @seems_to_predate_restart(sent) { return }
-
-    // Otherwise only its time gives it away, and the reader can't be sure of the clock.
-    @mark_stale(sent.sequence, sent.time, "ambiguous")
-  } else if sent.is_snapshot()
+fn Reader.is_ambiguous(self, sent: Sent, last: Sent) -> Bool {
+  @taken.all(earlier => sent.time > earlier.time)
+    or (sent.place == last.place and sent.line() != last.line())
+    or (sent.is_snapshot()
+      and sent.session == last.session
       and sent.time > last.time
-      and sent != @delivered.last_where(past => past.is_snapshot()) {
-    @mark_stale(sent.sequence, sent.time, "ambiguous")
-  }
-
-  @session.lines.push(sent.line)
-  @session.ignored_count += 1
+      and sent.line() != @taken.last_where(earlier => earlier.is_snapshot())?.line())
 }
 
-// A late message with the newest time yet can't be told from a restart, so that one waits longer.
-fn Exchange.deliver_late(edit self) {
-  at = @delayed.find_where(sent => sent.time <= @latest_delivered_time) else return
-  @deliver_stray(@delayed.remove(at))
+fn Reader.break_before(self, sent: Sent) -> Text? {
+  last = @taken.last() else return if sent.is_snapshot() { none } else { "no_snapshot" }
+  if sent.session != last.session { return "restart" }
+  if sent.place != last.place + 1 { return "gap" }
+  if sent.is_snapshot() and not last.ends_event() { "unfinished_event" } else { none }
+}
+
+fn Reader.end_event(edit self, last: Sent, outcome: Outcome) {
+  // It takes the message before an event to know where that begins, unless it's a snapshot.
+  needed_from = if outcome.is_snapshot { outcome.start } else { outcome.start - 1 }
+  if needed_from < @unbroken_from { return }
+
+  if outcome.is_snapshot or @known is not none {
+    if outcome.conflict is some(reason) {
+      @mark_stale(last, reason)
+    } else {
+      @known = (last.stamp(), outcome.view)
+    }
+  }
+
+  @transcript.owed_trades.extend(outcome.trades)
+  if @slice_nanos == 0 { @mark_due() }
 }
 
 // A publication has to come now, unless it would tell the reader nothing.
-fn Exchange.mark_due(edit self) {
+fn Reader.mark_due(edit self) {
   some((stamp, view)) = @known else return
-  if @shown == view and @session.owed_trades.is_empty() { return }
-  @session.notices.push(:published("publish {stamp}", replace(edit @session.owed_trades, []), view))
+  if @shown == view and @transcript.owed_trades.is_empty() { return }
+  trades = replace(edit @transcript.owed_trades, [])
+  @transcript.notices.push(:published("publish {stamp}", trades, view))
   @shown = view
 }
 
-fn Exchange.mark_stale(edit self, sequence: Int, time: Int, reason: Str) {
+fn Reader.mark_stale(edit self, sent: Sent, reason: Str) {
   @mark_due()
-  @session.notices.push(:stale("stale {sequence} {time} {reason}"))
+  @transcript.notices.push(:stale("stale {sent.stamp()} {reason}"))
   @known = none
   @shown = none
 }
 
 test "the exchange draws every kind of fault, and still has plenty to publish" {
-  sessions = List.filled_by(10, seed => session(seed, 3, 1000))
+  transcripts = List.filled_by(10, seed => transcript(seed, 3, 1000))
   var reasons = Set<Text>(), publication_count = 0
-  for drawn in sessions {
+  for drawn in transcripts {
     for notice in drawn.notices {
       match notice {
         :stale(line) => reasons.add(line.words().list()[3])
@@ -367,5 +378,5 @@ test "the exchange draws every kind of fault, and still has plenty to publish" {
     "unknown_order",
   ]
   expect publication_count > 300
-  expect sessions.any(drawn => drawn.ignored_count > 0 and not drawn.unreadable.is_empty())
+  expect transcripts.any(drawn => drawn.ignored_count > 0 and not drawn.unreadable.is_empty())
 }

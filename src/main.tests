@@ -1,7 +1,7 @@
 // These tests run the real main on a simulated machine.
 import random
 import server/scenarios { CommandResult, becomes_true, run_command, start_command }
-import ./exchange { Notice, Session, View }
+import ./exchange { Notice, Transcript, View }
 
 const small_feed: Str = """
   # A book with two bids.
@@ -178,19 +178,19 @@ fn replay(stdout: Str) -> List<Notice> {
   notices
 }
 
-fn warnings(session: Session) -> List<Text> {
+fn warnings(expected: Transcript) -> List<Text> {
   var lines =
-    session.unreadable.map(at => "line {at}: expected the line to finish with end or more")
-  if session.ignored_count > 0 {
-    lines.push("messages ignored as repeated or late: {session.ignored_count}")
+    expected.unreadable.map(at => "line {at}: expected the line to finish with end or more")
+  if expected.ignored_count > 0 {
+    lines.push("messages ignored as repeated or late: {expected.ignored_count}")
   }
 
-  if session.is_inside_event {
+  if expected.is_inside_event {
     lines.push("the input ended inside an event, which wasn't published")
   }
 
-  if not session.owed_trades.is_empty() {
-    lines.push("the input ended while stale, with trades unpublished: {session.owed_trades.size}")
+  if not expected.owed_trades.is_empty() {
+    lines.push("the input ended while stale, with trades unpublished: {expected.owed_trades.size}")
   }
 
   lines.map(line => "toplevels: {line}")
@@ -204,12 +204,12 @@ test "the output replays to the exchange's own best levels and trades" (
   depth: SmallDepth,
   micros: SliceMicros,
 ) with scenarios {
-  session = exchange.session(seed, depth, micros * 1000)
+  expected = exchange.transcript(seed, depth, micros * 1000)
   with_tool(() => {
-    result = run_command("--depth {depth} --slice {micros}us", input: session.lines.join("\n"))
-    expect result.exit_code == if session.unreadable.is_empty() { 0 } else { 1 }
-    expect result.stderr.lines().map(line => Text(line)) == warnings(session)
-    expect replay(result.stdout) == session.notices
+    result = run_command("--depth {depth} --slice {micros}us", input: expected.lines.join("\n"))
+    expect result.exit_code == if expected.unreadable.is_empty() { 0 } else { 1 }
+    expect result.stderr.lines().map(line => Text(line)) == warnings(expected)
+    expect replay(result.stdout) == expected.notices
   })
 }
 
