@@ -21,6 +21,12 @@ pub type Assembler {
 }
   claim @previous == @received.last()
   claim @last_snapshot == last_snapshot_in(@received)
+
+  // Messages are taken in the order that they were sent in, so none is taken late or twice.
+  claim every later in 0..@received.size {
+    every earlier in 0..later { @received[later].stamp.is_beyond(@received[earlier].stamp) }
+  }
+
   claim is_peak(@peak, @received)
   claim (@restart is none) == before_restart(@received).is_empty()
   claim if @restart is some(restart) {

@@ -90,6 +90,13 @@ pub fn Filter.accept(edit self, message: Message) -> List<Output> {
   claim @repeat_count == old @repeat_count + if is_new { 0 } else { 1 }
   claim @publisher.depth == depth and @slice == old @slice
 
+  // Whatever the clock does, the very next message is taken, and none is taken twice.
+  claim if old @assembler.previous is some(previous) and events.follows(previous, message) {
+    is_new
+  }
+
+  claim if (old @assembler.received).has(message) { not is_new }
+
   // A repeated or late message is only counted.
   claim if not is_new and not is_in_doubt {
     result.is_empty() and identical(self, Filter { ..old self, repeat_count: @repeat_count })
@@ -140,8 +147,7 @@ pub fn Filter.accept(edit self, message: Message) -> List<Output> {
   }
 
   // A missing sequence number always makes the view stale, unless a whole snapshot comes with it.
-  claim if is_new
-      and old @assembler.previous is some(previous)
+  claim if old @assembler.previous is some(previous)
       and message.stamp.session == previous.stamp.session
       and message.stamp.sequence > previous.stamp.sequence + 1 {
     result.has(:stale(message.stamp, :broken(:gap)))

@@ -254,13 +254,16 @@ test "every publication is true, whichever old messages arrive after a restart" 
   })
 }
 
-// The lines of three sessions, whose numbers and times are few and so overlap. Each has its orders
-// at a price of its own. The true view after each event goes in `truth`.
-fn three_sessions(edit rng: random.Rng, edit truth: Map<Text, View>) -> List<Text> {
-  var lines = List<Text>()
+// A feed's lines, the true view after each of its events, and the trades of those events.
+type Truth { lines: List<Text> = [], views: Map<Text, View> = Map(), trades: List<Text> = [] }
+
+// The sessions' numbers and times are few, and so overlap. Each opens on a snapshot, has its orders
+// at a price of its own, and may stop inside an event.
+fn three_sessions(edit rng: random.Rng) -> Truth {
+  var truth = Truth {}
   for session in 1..=3 {
     first = rng.below(8)
-    var view = View(), ends_event = true
+    var view = View(), trades = List<Text>(), ends_event = true
     for sequence in first..=first + rng.below(10) {
       stamp = "{session}:{sequence} {rng.below(20)}"
       var body = "add {session * 100 + sequence} buy {session} 1"
@@ -269,17 +272,21 @@ fn three_sessions(edit rng: random.Rng, edit truth: Map<Text, View>) -> List<Tex
         view.clear()
       } else if rng.below(3) == 0 {
         body = "trade {session} 1"
+        trades.push("trade {stamp} {session} 1")
       } else {
         view.increment("bid {session}")
       }
 
       ends_event = rng.below(3) > 0
-      lines.push("{stamp} {body} {if ends_event { "end" } else { "more" }}")
-      if ends_event { truth["publish {stamp}"] = view }
+      truth.lines.push("{stamp} {body} {if ends_event { "end" } else { "more" }}")
+      if ends_event {
+        truth.views["publish {stamp}"] = view
+        truth.trades.append(replace(edit trades, []))
+      }
     }
   }
 
-  lines
+  truth
 }
 
 // Loses some of the lines, and puts copies of any of them in anywhere.
@@ -293,15 +300,39 @@ fn scrambled(lines: [Text], edit rng: random.Rng) -> List<Text> {
   arrived
 }
 
-test "every publication is true, whatever the clock does and whichever messages arrive" (seed: Int)
+// Runs the command on these lines, checks that each publication is true, and returns the trades.
+fn published_trades(lines: [Text], slice: Str, truth: Truth) -> List<Text> {
+  var published = List<Text>()
+  for notice in replay(run_command("--slice {slice}", input: lines.join("\n")).stdout) {
+    if notice is :published(line, trades, view) {
+      expect view == truth.views.get(line)
+      published.extend(trades)
+    }
+  }
+
+  published
+}
+
+test "whichever messages arrive, every publication is true and no trade comes twice" (seed: Int)
     with scenarios {
   var rng = random.new(seed)
   with_tool(() => {
     for _ in 0..10 {
-      var truth = Map<Text, View>()
-      lines = scrambled(three_sessions(edit rng, edit truth), edit rng)
-      for notice in replay(run_command("--slice 0s", input: lines.join("\n")).stdout) {
-        if notice is :published(line, _, view) { expect view == truth.get(line) }
+      truth = three_sessions(edit rng)
+      trades = published_trades(scrambled(truth.lines, edit rng), "0s", truth)
+      expect trades == truth.trades.filter(trade => trades.has(trade))
+    }
+  })
+}
+
+test "a feed that's complete and in order loses no trade, whatever its clock does" (seed: Int)
+    with scenarios {
+  var rng = random.new(seed)
+  with_tool(() => {
+    for slice in ["0s", "1s"] {
+      for _ in 0..5 {
+        truth = three_sessions(edit rng)
+        expect published_trades(truth.lines, slice, truth) == truth.trades
       }
     }
   })

@@ -14,6 +14,11 @@ pub type Depth = Int where it >= 1
 pub data Stamp { session: Unsigned = 0, sequence: Unsigned, time: Unsigned }
 pub type Unsigned = Int where it >= 0
 
+// The exchange sent this one later. Its clock may go back, so times say nothing of that.
+pub spec fn Stamp.is_beyond(self, other: Stamp) -> Bool {
+  @session > other.session or (@session == other.session and @sequence > other.sequence)
+}
+
 pub spec fn Stamp.is_next_after(self, earlier: Stamp) -> Bool {
   @session == earlier.session and @sequence == earlier.sequence + 1
 }
