@@ -55,6 +55,26 @@ message, and `more` the others.
 An id is a whole number of up to 64 bits, and a quantity is a whole number above 0. A price is exact,
 with up to 9 decimal places, and lies within about 9.2 billion either side of zero.
 
+## Restarts, gaps and repeats
+
+Only the session and the number decide whether a message is taken. Its time never does.
+
+- A message of a higher session than the last one taken is a `restart`. Nothing else is.
+- Within a session, the next number is taken, and any higher one is taken and is a `gap`.
+- Every other message is ignored: it's counted, and never used.
+
+An ignored message makes the view stale, as `ambiguous`, in just three cases:
+
+- Its time is later than that of every message taken, in any session.
+- It has the last message's session and number, but differs.
+- It's a snapshot of the current session, later than the last message, and not a repeat of the last
+  snapshot.
+
+**Raise the session whenever the exchange restarts.** A restart that doesn't raise the session is
+never followed, and may go unseen. Its messages are ignored until their numbers pass the last one
+taken. If none of them was `ambiguous`, the later ones may then be applied to the old book, and wrong
+levels published.
+
 ## Output
 
 The view starts out stale and empty. Apply the lines in order, and use the view at each `publish`.
@@ -69,10 +89,9 @@ The view starts out stale and empty. Apply the lines in order, and use the view 
 
 SEQUENCE is written as in the input, without leading zeros, and as a plain number in session 0.
 
-REASON is `gap`, `restart` (the numbering began again), `no_snapshot` (the feed began without one)
-or `unfinished_event` (a snapshot cut into one). If an event contradicts the book, it's
-`unknown_order`, `duplicate_order` or `overfill`. It's `ambiguous` if a message was ignored as old,
-but could be new if the exchange's clock is wrong.
+REASON is `gap`, `restart` or `ambiguous`, as above, `no_snapshot` (the feed began without one) or
+`unfinished_event` (a snapshot cut into one). If an event contradicts the book, it's
+`unknown_order`, `duplicate_order` or `overfill`.
 
 Trades from whole events that arrive while the view is stale are held, and follow the next `live`.
 

@@ -1,19 +1,13 @@
 // Follows the sequence numbers, and gathers messages into whole exchange events.
 import ./feed { Message }
-import ./market { Stamp }
+import ./market { Stamp, Unsigned }
 
 // The reasons why a message doesn't carry on from the one before it.
 pub type Break = no_snapshot | gap | restart | unfinished_event
 
-// The last restart that had the newest time yet: the messages on each side of it, and the highest
-// number and the latest time before it.
-type Restart { last_old: Stamp, first_new: Stamp, old_peak: Stamp }
-
 pub type Assembler {
   pub readonly previous: Message? = none,
-  // The highest number and the latest time so far.
-  peak: Stamp = Stamp { sequence: 0, time: 0 },
-  restart: Restart? = none,
+  latest_time: Unsigned = 0,
   last_snapshot: Message? = none,
   // The start of the current event. It's empty between events, and in one whose start was missed.
   parts: List<Message> = [],
@@ -21,26 +15,18 @@ pub type Assembler {
 }
   claim @previous == @received.last()
   claim @last_snapshot == last_snapshot_in(@received)
+  claim every message in @received { message.stamp.time <= @latest_time }
+  claim if @received.is_empty() {
+    @latest_time == 0
+  } else {
+    any message in @received { message.stamp.time == @latest_time }
+  }
 
   // Messages are taken in the order that they were sent in, so none is taken late or twice.
   claim every later in 0..@received.size {
     every earlier in 0..later { @received[later].stamp.is_beyond(@received[earlier].stamp) }
   }
 
-  claim is_peak(@peak, @received)
-  claim (@restart is none) == before_restart(@received).is_empty()
-  claim if @restart is some(restart) {
-    is_peak(restart.old_peak, before_restart(@received))
-      and restart.last_old == before_restart(@received).last()?.stamp
-      and restart.first_new == @received.get(before_restart(@received).size)?.stamp
-  }
-  claim if has_only_clear_restarts(@received) and @previous is some(last) {
-    every message in @received {
-      message == last
-        or message.stamp.sequence < last.stamp.sequence
-        or before_restart(@received).has(message)
-    }
-  }
   claim @parts.size <= @received.size and @parts == @received[@received.size - @parts.size..]
   claim every start in 0..@received.size {
     (start == @received.size - @parts.size)
@@ -66,80 +52,23 @@ pub spec fn is_unbroken_from(received: [Message], start: Int) -> Bool {
     }
 }
 
-spec fn is_peak(peak: Stamp, messages: [Message]) -> Bool {
-  every message in messages {
-    message.stamp.sequence <= peak.sequence and message.stamp.time <= peak.time
-  }
-    and if messages.is_empty() {
-      peak.sequence == 0 and peak.time == 0
-    } else {
-      have_reached(messages, peak)
-    }
-}
-
-// Neither the stamp's number nor its time is beyond those of these messages.
-spec fn have_reached(messages: [Message], stamp: Stamp) -> Bool {
-  any message in messages { message.stamp.sequence >= stamp.sequence }
-    and any message in messages { message.stamp.time >= stamp.time }
-}
-
-// The messages that came before the last one to have an old number with the newest time yet.
-spec fn before_restart(received: [Message]) -> [Message] {
-  last = received.last() else return []
-  earlier = received[..received.size - 1]
-  is_restart = earlier.last() is some(previous)
-    and is_break(previous, last, :restart)
-    and every message in earlier { message.stamp.time < last.stamp.time }
-  if is_restart { return earlier }
-  if earlier.last()?.stamp.session == last.stamp.session { before_restart(earlier) } else { [] }
-}
-
-// Wherever the numbers didn't go up, the time was the newest yet.
-spec fn has_only_clear_restarts(received: [Message]) -> Bool {
-  last = received.last() else return true
-  earlier = received[..received.size - 1]
-  previous = earlier.last() else return true
-  has_only_clear_restarts(earlier)
-    and (last.stamp.sequence > previous.stamp.sequence
-      or every message in earlier { message.stamp.time < last.stamp.time })
-}
-
 // The message is repeated or late, going only by those that were received before it.
 pub spec fn is_old(received: [Message], message: Message) -> Bool {
-  previous = received.last() else return false
-  if message.stamp.session != previous.stamp.session {
-    return message.stamp.session < previous.stamp.session
-  }
-
-  message == previous
-    or (message.stamp.sequence < previous.stamp.sequence and have_reached(received, message.stamp))
-    or have_reached(before_restart(received), message.stamp)
-    or (adjoins(previous, message) and was_overtaken(received, message.stamp))
+  received.last() is some(previous) and not message.stamp.is_beyond(previous.stamp)
 }
 
-// The message has the last number or the very next, so what comes after it would seem to follow on.
-spec fn adjoins(previous: Message, message: Message) -> Bool {
-  message.stamp.sequence == previous.stamp.sequence or follows(previous, message)
-}
-
-// The stamp carries on the old numbering, and takes the time back to before the new one began.
-spec fn was_overtaken(received: [Message], stamp: Stamp) -> Bool {
-  earlier = before_restart(received)
-  earlier.last() is some(last_old)
-    and received.get(earlier.size) is some(first_new)
-    and received.last() is some(previous)
-    and stamp.sequence > last_old.stamp.sequence
-    and stamp.time < first_new.stamp.time <= previous.stamp.time
-}
-
-// Though the message looks old, it could be new and stamped by a clock that was set back.
+// Though the message looks old, it could be from a restart that didn't raise the session.
 pub spec fn could_be_new(received: [Message], message: Message) -> Bool {
-  received.last() is some(previous)
-    and message.stamp.session == previous.stamp.session
-    and ((message != previous and adjoins(previous, message))
-      or (message.body is :snapshot
-        and message != last_snapshot_in(received)
-        and message.stamp.time > previous.stamp.time))
+  previous = received.last() else return false
+  is_same_session = message.stamp.session == previous.stamp.session
+  every earlier in received { message.stamp.time > earlier.stamp.time }
+    or (is_same_session
+      and message.stamp.sequence == previous.stamp.sequence
+      and message != previous)
+    or (is_same_session
+      and message.body is :snapshot
+      and message.stamp.time > previous.stamp.time
+      and message != last_snapshot_in(received))
 }
 
 spec fn last_snapshot_in(received: [Message]) -> Message? {
@@ -155,36 +84,14 @@ pub fn Assembler.new() -> Assembler {
   Assembler {}
 }
 
-// A message with an old number but a new time isn't a repeat: the numbering has started again.
-// So it has if two messages in a row share a number and differ, whatever their times.
 pub fn Assembler.is_repeat(self, message: Message) -> Bool {
   claim result == is_old(@received, message)
 
-  // A feed that's in order loses nothing, unless its clock goes back to before a restart.
-  claim if @previous is some(previous)
-      and follows(previous, message)
-      and if @restart is some(restart) { message.stamp.time >= restart.first_new.time } {
-    not result
-  }
+  // No message is ever taken twice.
+  claim if @received.has(message) { result }
 
-  // No message is ever taken twice, even after a restart.
-  claim if has_only_clear_restarts(@received) and @received.has(message) { result }
-
-  some(previous) = @previous else return false
-  if message.stamp.session != previous.stamp.session {
-    return message.stamp.session < previous.stamp.session
-  }
-
-  step = message.stamp.sequence - previous.stamp.sequence
-  if @restart is some(restart) {
-    if restart.came_after(message.stamp) { return true }
-
-    // One that's further ahead is left to show as a gap. Otherwise a wild time on the restart's own
-    // message would have all the later ones ignored.
-    if step is 0 | 1 and restart.overtook(message.stamp, previous.stamp) { return true }
-  }
-
-  if step == 0 { message == previous } else { step < 0 and message.stamp.time <= @peak.time }
+  last = @previous?.stamp else return false
+  (message.stamp.session, message.stamp.sequence) <= (last.session, last.sequence)
 }
 
 // Says of a repeat whether the book can no longer be trusted without it.
@@ -192,22 +99,16 @@ pub fn Assembler.is_ambiguous(self, message: Message) -> Bool {
   claim result == could_be_new(@received, message)
 
   some(previous) = @previous else return false
+  if message.stamp.time > @latest_time { return true }
   if message.stamp.session != previous.stamp.session { return false }
-  if message.stamp.sequence - previous.stamp.sequence is 0 | 1 { return message != previous }
+  if message.stamp.sequence == previous.stamp.sequence { return message != previous }
 
-  // This is how a restart looks after a wild time. Other kinds of message aren't judged so, or each
-  // repeat on a feed with a jittery clock could make the view stale.
+  // After a wild time, only this shows a restart that didn't raise the session. Other kinds of
+  // message aren't judged so, or each repeat on a feed with a jittery clock could make the view
+  // stale.
   message.body is :snapshot
     and message != @last_snapshot
     and message.stamp.time > previous.stamp.time
-}
-
-fn Restart.came_after(self, stamp: Stamp) -> Bool {
-  stamp.sequence <= @old_peak.sequence and stamp.time <= @old_peak.time
-}
-
-fn Restart.overtook(self, stamp: Stamp, previous: Stamp) -> Bool {
-  stamp.sequence > @last_old.sequence and stamp.time < @first_new.time <= previous.time
 }
 
 pub spec fn is_break(previous: Message?, message: Message, reason: Break) -> Bool {
@@ -216,22 +117,20 @@ pub spec fn is_break(previous: Message?, message: Message, reason: Break) -> Boo
     :no_snapshot => false
     :gap => message.stamp.session == last.stamp.session
       and message.stamp.sequence > last.stamp.sequence + 1
-    :restart =>
-      message.stamp.session != last.stamp.session or message.stamp.sequence <= last.stamp.sequence
+    :restart => message.stamp.session > last.stamp.session
     :unfinished_event =>
       follows(last, message) and not last.ends_event and message.body is :snapshot
   }
 }
 
 pub fn Assembler.break_before(self, message: Message) -> Break? {
+  proved require not is_old(@received, message)
   claim every reason: Break { (result == reason) == is_break(@previous, message, reason) }
 
   is_snapshot = message.body is :snapshot
   some(previous) = @previous else return if is_snapshot { none } else { :no_snapshot }
-  if message.stamp.session != previous.stamp.session { return :restart }
-  step = message.stamp.sequence - previous.stamp.sequence
-  if step > 1 { return :gap }
-  if step < 1 { return :restart }
+  if message.stamp.session > previous.stamp.session { return :restart }
+  if message.stamp.sequence - previous.stamp.sequence > 1 { return :gap }
   if is_snapshot and not previous.ends_event { :unfinished_event } else { none }
 }
 
@@ -264,6 +163,7 @@ pub spec fn Assembler.event_ended_by(self, message: Message) -> [Message] {
 
 // Returns the messages of the event that this one completes, if all of them have arrived.
 pub fn Assembler.add(edit self, message: Message) -> List<Message>? {
+  proved require not is_old(@received, message)
   claim @received == old @received + [message]
   claim (result else []) == (old self).event_ended_by(message)
 
@@ -286,19 +186,12 @@ pub fn Assembler.add(edit self, message: Message) -> List<Message>? {
       == (start == @received.size - @parts.size and @break_before(message) is none)
   }
 
-  reason = @break_before(message)
-  is_continuous = reason is none
+  is_continuous = @break_before(message) is none
   begins_event = message.body is :snapshot or (is_continuous and not @is_inside_event())
   if not is_continuous { @parts.clear() }
   if begins_event or not @parts.is_empty() { @parts.push(message) }
 
-  stamp = message.stamp
-  if @previous?.stamp.session != stamp.session { @restart = none }
-  if reason == :restart and stamp.time > @peak.time and @previous is some(previous) {
-    @restart = Restart { last_old: previous.stamp, first_new: stamp, old_peak: @peak }
-  }
-
-  @peak = Stamp { sequence: max(@peak.sequence, stamp.sequence), time: max(@peak.time, stamp.time) }
+  @latest_time = max(@latest_time, message.stamp.time)
   if message.body is :snapshot { @last_snapshot = message }
   @previous = message
   @received = proof_only(@received + [message])

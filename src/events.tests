@@ -45,12 +45,41 @@ test "each kind of break is told apart" {
   assembler = assembler_after(["7 0 snapshot more"])
   expect assembler.break_before(message("8 0 heartbeat end")) is none
   expect assembler.break_before(message("9 0 heartbeat end")) == :gap
-  expect assembler.break_before(message("7 1 heartbeat end")) == :restart
+  expect assembler.break_before(message("1:7 1 heartbeat end")) == :restart
   expect assembler.break_before(message("8 0 snapshot end")) == :unfinished_event
 }
 
-test "a repeat has an old number and an old time" {
-  assembler = assembler_after(["7 50 snapshot end", "8 40 heartbeat end"])
-  expect assembler.is_repeat(message(each("7 50 snapshot end", "8 40 heartbeat end")))
-  expect not assembler.is_repeat(message(each("9 0 heartbeat end", "1 51 snapshot end")))
+test "a repeat has an old session or an old number, whatever its time" {
+  assembler = assembler_after(["2:7 50 snapshot end", "2:8 40 heartbeat end"])
+  time = each(0, 40, 50, 51)
+  expect assembler.is_repeat(message("{each("9", "1:9", "2:1", "2:7", "2:8")} {time} snapshot end"))
+  expect not assembler.is_repeat(message("{each("2:9", "2:10", "3:0")} {time} heartbeat end"))
+}
+
+test "a repeat is ambiguous in just three cases" {
+  assembler =
+    assembler_after(["1:1 60 snapshot end", "2:7 50 snapshot end", "2:8 40 heartbeat end"])
+  for line in [
+    "1:9 61 heartbeat end",
+    "2:1 61 heartbeat end",
+    "2:8 39 heartbeat end",
+    "2:8 40 heartbeat more",
+    "2:8 40 cancel 1 end",
+    "2:1 41 snapshot end",
+    "2:7 50 snapshot more",
+  ] {
+    expect assembler.is_ambiguous(message(line))
+  }
+
+  for line in [
+    "1:9 60 heartbeat end",
+    "2:1 60 heartbeat end",
+    "2:8 40 heartbeat end",
+    "1:8 40 cancel 1 end",
+    "2:1 40 snapshot end",
+    "2:7 50 snapshot end",
+    "1:2 60 snapshot end",
+  ] {
+    expect not assembler.is_ambiguous(message(line))
+  }
 }

@@ -123,7 +123,7 @@ test "a repeat is ignored, and a restart of the numbering isn't" {
     ("8 5 snapshot end", "live; publish 8 5"),
     ("9 6 trade 10 1 end", "trade 9 6 10 1; publish 9 6"),
     ("9 6 trade 10 1 end", ""),
-    ("1 7 snapshot end", "stale 1 7 restart; live; publish 1 7"),
+    ("1:1 7 snapshot end", "stale 1:1 7 restart; live; publish 1:1 7"),
   ])
 }
 
@@ -132,91 +132,89 @@ test "repeats from before a restart bring back neither its book nor its trades" 
     ("7 10 snapshot more", ""),
     ("8 10 add 1 buy 10 5 end", "live; bid 10 5; publish 8 10"),
     ("9 11 fill 1 10 1 end", "trade 9 11 10 1; bid 10 4; publish 9 11"),
-    ("1 20 snapshot end", "stale 1 20 restart; live; publish 1 20"),
+    ("1:1 20 snapshot end", "stale 1:1 20 restart; live; publish 1:1 20"),
     ("7 10 snapshot more", ""),
     ("8 10 add 1 buy 10 5 end", ""),
     ("9 11 fill 1 10 1 end", ""),
-    ("2 12 add 1 sell 12 1 end", "ask 12 1; publish 2 12"),
-    ("3 5 add 2 sell 12 1 end", "stale 3 5 ambiguous"),
+    ("1:2 12 add 1 sell 12 1 end", "ask 12 1; publish 1:2 12"),
+    ("1:3 5 add 2 sell 12 1 end", "ask 12 2; publish 1:3 5"),
   ])
 }
 
-test "after a restart, a gap shows once the number or the time passes the old numbering's" {
-  stamp = each("10 11", "4 12")
+test "after a restart, a gap shows whatever the old session's numbers and times were" {
+  stamp = each("1:3 11", "1:10 11", "1:4 12")
   expect_steps(0s, [
     ("9 11 snapshot end", "live; publish 9 11"),
-    ("1 20 snapshot end", "stale 1 20 restart; live; publish 1 20"),
-    ("3 11 add 1 buy 10 5 end", ""),
+    ("1:1 20 snapshot end", "stale 1:1 20 restart; live; publish 1:1 20"),
     ("{stamp} add 2 buy 10 5 end", "stale {stamp} gap"),
   ])
 }
 
-test "a restart that a wild time hides is caught before its messages reach the old book" {
+test "a restart that doesn't raise the session is ambiguous, even after a wild time" {
   expect_steps(0s, [
     ("1 999 snapshot more", ""),
     ("2 10 add 1 buy 10 5 end", "live; bid 10 5; publish 2 10"),
     ("1 20 snapshot more", "stale 1 20 ambiguous"),
-    ("2 20 add 7 buy 8 1 end", "stale 2 20 restart"),
+    ("2 20 add 7 buy 8 1 end", "stale 2 20 ambiguous"),
     ("3 21 add 8 buy 10 1 end", ""),
     ("4 22 snapshot end", "live; publish 4 22"),
   ])
 }
 
-test "a replay of the old numbering changes no level of the new book, and sends no trade again" {
+test "a replay of the old session changes no level of the new book, and sends no trade again" {
   expect_steps(0s, [
     ("1 10 snapshot end", "live; publish 1 10"),
     ("2 11 add 1 buy 10 5 end", "bid 10 5; publish 2 11"),
     ("3 12 fill 1 10 1 end", "trade 3 12 10 1; bid 10 4; publish 3 12"),
-    ("1 20 snapshot end", "stale 1 20 restart; live; publish 1 20"),
-    ("1 10 snapshot end", "stale 1 10 ambiguous"),
-    ("2 11 add 1 buy 10 5 end", "stale 2 11 ambiguous"),
+    ("1:1 20 snapshot end", "stale 1:1 20 restart; live; publish 1:1 20"),
+    ("1 10 snapshot end", ""),
+    ("2 11 add 1 buy 10 5 end", ""),
     ("3 12 fill 1 10 1 end", ""),
-    ("2 21 trade 9 1 end", ""),
-    ("3 22 snapshot end", "live; trade 2 21 9 1; publish 3 22"),
+    ("1:2 21 trade 9 1 end", "trade 1:2 21 9 1; publish 1:2 21"),
+    ("1:3 22 snapshot end", ""),
   ])
 }
 
-test "a late message that's taken for a restart doesn't let the repeats after it through" {
+test "a late message with the newest time doesn't let the repeats after it through" {
   expect_steps(0s, [
     ("1 0 snapshot end", "live; publish 1 0"),
     ("3 10 heartbeat end", "stale 3 10 gap"),
     ("4 11 trade 10 1 end", ""),
-    ("2 12 heartbeat end", "stale 2 12 restart"),
-    ("3 10 heartbeat end", "stale 3 10 ambiguous"),
+    ("2 12 heartbeat end", "stale 2 12 ambiguous"),
+    ("3 10 heartbeat end", ""),
     ("4 11 trade 10 1 end", ""),
-    ("5 13 snapshot end", "stale 5 13 gap; live; trade 4 11 10 1; publish 5 13"),
+    ("5 13 snapshot end", "live; trade 4 11 10 1; publish 5 13"),
   ])
 }
 
-test "a message that a restart overtook is never joined to the new numbering" {
-  (late, stamp) = each(("3 12 add 1 buy 10 5 end", "3 12"), ("2 12 snapshot more", "2 12"))
+test "a message that a restart overtook is never joined to the new session" {
   expect_steps(0s, [
     ("1 10 snapshot end", "live; publish 1 10"),
-    ("1 20 snapshot more", "stale 1 20 restart"),
-    ("2 20 add 7 sell 12 1 end", "live; ask 12 1; publish 2 20"),
-    (late, "stale {stamp} ambiguous"),
-    ("3 21 add 8 buy 9 1 end", ""),
+    ("1:1 20 snapshot more", "stale 1:1 20 restart"),
+    ("1:2 20 add 7 sell 12 1 end", "live; ask 12 1; publish 1:2 20"),
+    (each("3 12 add 1 buy 10 5 end", "2 12 snapshot more"), ""),
+    ("1:3 21 add 8 buy 9 1 end", "bid 9 1; publish 1:3 21"),
   ])
 }
 
-test "a second restart with the clock set back doesn't reach the book of the first" {
+test "a second restart that keeps the session and sets the clock back shows at the last number" {
   expect_steps(0s, [
     ("2 10 snapshot end", "live; publish 2 10"),
-    ("1 20 snapshot more", "stale 1 20 restart"),
-    ("2 19 add 1 buy 10 5 end", "live; bid 10 5; publish 2 19"),
-    ("1 5 snapshot more", ""),
-    ("2 5 add 7 buy 8 1 end", "stale 2 5 ambiguous"),
-    ("3 6 add 8 buy 10 1 end", ""),
+    ("1:1 20 snapshot more", "stale 1:1 20 restart"),
+    ("1:2 19 add 1 buy 10 5 end", "live; bid 10 5; publish 1:2 19"),
+    ("1:1 5 snapshot more", ""),
+    ("1:2 5 add 7 buy 8 1 end", "stale 1:2 5 ambiguous"),
+    ("1:3 6 add 8 buy 10 1 end", ""),
   ])
 }
 
-test "a wild time on a restart's own message doesn't shut out later snapshots" {
+test "a wild time on a restart's own message doesn't shut out later messages" {
   expect_steps(0s, [
     ("1 10 snapshot end", "live; publish 1 10"),
-    ("1 999 snapshot end", "stale 1 999 restart; live; publish 1 999"),
-    ("2 20 heartbeat end", "stale 2 20 ambiguous"),
-    ("3 21 snapshot more", "stale 3 21 gap"),
-    ("4 21 add 1 buy 10 5 end", "live; bid 10 5; publish 4 21"),
+    ("1:1 999 snapshot end", "stale 1:1 999 restart; live; publish 1:1 999"),
+    ("1:2 20 heartbeat end", ""),
+    ("1:3 21 snapshot more", ""),
+    ("1:4 21 add 1 buy 10 5 end", "bid 10 5; publish 1:4 21"),
   ])
 }
 

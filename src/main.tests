@@ -213,12 +213,12 @@ test "the output replays to the exchange's own best levels and trades" (
   })
 }
 
-// The lines of one numbering, whose orders are all at a price of its own, and whose times come
+// The lines of one session, which is numbered by the price of all its orders, and whose times come
 // after those of lower prices. The true view after each line goes in `truth`.
 fn numbering(price: Int, edit rng: random.Rng, edit truth: Map<Text, View>) -> List<Text> {
   var lines = List<Text>(), view = View()
   for sequence in 1..=12 {
-    stamp = "{sequence} {price * 100 + sequence}"
+    stamp = "{price}:{sequence} {price * 100 + sequence}"
     if sequence is 1 | 11 or (sequence < 11 and rng.below(4) == 0) {
       view.clear()
       lines.push("{stamp} snapshot more")
@@ -250,7 +250,7 @@ test "every publication is true, whichever old messages arrive after a restart" 
     }
 
     // No stray comes during the last snapshot, so that one brings the book back.
-    expect notices.last() is some(:published(_, _, view)) and view == truth["publish 12 212"]
+    expect notices.last() is some(:published(_, _, view)) and view == truth["publish 2:12 212"]
   })
 }
 
