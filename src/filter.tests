@@ -295,3 +295,41 @@ test "a late snapshot doesn't go live, though its time is the newest" {
     ("2 12 snapshot end", "stale 2 12 ambiguous"),
   ])
 }
+
+test "an ambiguous message doesn't let halves of two snapshots be joined" {
+  expect_steps(0s, [
+    ("1 10 snapshot more", ""),
+    ("2 10 add 1 buy 5 5 more", ""),
+    ("2 5 add 7 buy 7 1 more", "stale 2 5 ambiguous"),
+    ("3 11 add 8 buy 6 1 end", ""),
+    ("4 12 snapshot more", ""),
+    ("5 12 add 8 buy 6 1 end", "live; bid 6 1; publish 5 12"),
+  ])
+}
+
+test "after an ambiguous message, only a snapshot is known to begin an event" {
+  expect_steps(0s, [
+    ("1 10 snapshot end", "live; publish 1 10"),
+    ("3 11 heartbeat end", "stale 3 11 gap"),
+    ("2 12 snapshot end", "stale 2 12 ambiguous"),
+    ("4 13 trade 9 1 end", ""),
+    ("5 14 trade 9 2 end", ""),
+    ("6 15 snapshot end", "live; trade 5 14 9 2; publish 6 15"),
+  ])
+}
+
+test "an ambiguous message doesn't change the reason that the next one brings" {
+  (line, reply) = each(
+    ("3 11 trade 9 2 end", ""),
+    ("3 11 snapshot end", "stale 3 11 unfinished_event; live; publish 3 11"),
+    ("4 11 snapshot end", "stale 4 11 gap; live; publish 4 11"),
+    ("1:3 11 snapshot end", "stale 1:3 11 restart; live; publish 1:3 11"),
+  )
+
+  expect_steps(0s, [
+    ("1 10 snapshot end", "live; publish 1 10"),
+    ("2 10 trade 9 1 more", ""),
+    ("2 5 heartbeat end", "stale 2 5 ambiguous"),
+    (line, reply),
+  ])
+}
