@@ -275,7 +275,7 @@ fn drawn_from(messages: [Sent], edit rng: random.Rng) -> Sent {
 type Reader {
   slice_nanos: Int,
   taken: List<Sent> = [],
-  // The place from which it has had every message.
+  // The place from which it has had every message, and no reason to doubt that.
   unbroken_from: Int = 0,
   // The latest event's end that it can know the book at, or none while it's stale.
   known: (Text, View)? = none,
@@ -295,7 +295,11 @@ fn Reader.receive(edit self, sent: Sent) {
   if @taken.last() is some(last) {
     if sent.place <= last.place {
       @transcript.ignored_count += 1
-      if @is_ambiguous(sent, last) { @mark_stale(sent, "ambiguous") }
+      if @is_ambiguous(sent, last) {
+        @unbroken_from = last.place + 1
+        @mark_stale(sent, "ambiguous")
+      }
+
       return
     }
 

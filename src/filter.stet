@@ -107,6 +107,14 @@ pub fn Filter.accept(edit self, message: Message) -> List<Output> {
     @is_stale() and result.has(:stale(message.stamp, :ambiguous))
   }
 
+  // Nothing from before it is then part of an event, and only a snapshot is known to begin one.
+  claim if is_in_doubt {
+    every next: Message {
+      @assembler.event_ended_by(next)
+        == if next.body is :snapshot and next.ends_event { [next] } else { [] }
+    }
+  }
+
   // The view never stays live without a message that has the last number or the very next.
   claim if old @assembler.previous is some(previous)
       and message.stamp.session == previous.stamp.session
