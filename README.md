@@ -70,6 +70,10 @@ An ignored message makes the view stale, as `ambiguous`, in just three cases:
 - It's a snapshot of the current session, later than the last message, and not a repeat of the last
   snapshot.
 
+`ambiguous` cuts events as a gap does. Any unfinished event is dropped, with its trades, and the next
+message taken begins a whole event only if it's a snapshot. That message still brings its own reason,
+if it has one.
+
 **Raise the session whenever the exchange restarts.** A restart that doesn't raise the session is
 never followed, and may go unseen. Its messages are ignored until their numbers pass the last one
 taken. If none of them was `ambiguous`, the later ones may then be applied to the old book, and wrong

@@ -11,7 +11,10 @@ pub type Assembler {
   last_snapshot: Message? = none,
   // The start of the current event. It's empty between events, and in one whose start was missed.
   parts: List<Message> = [],
+  // No message has been received since the start of the feed, or since `cut`.
+  is_cut: Bool = true,
   pub readonly received: ProofOnly<List<Message>> = proof_only([]),
+  pub readonly since_cut: ProofOnly<List<Message>> = proof_only([]),
 }
   claim @previous == @received.last()
   claim @last_snapshot == last_snapshot_in(@received)
@@ -27,11 +30,16 @@ pub type Assembler {
     every earlier in 0..later { @received[later].stamp.is_beyond(@received[earlier].stamp) }
   }
 
-  claim @parts.size <= @received.size and @parts == @received[@received.size - @parts.size..]
-  claim every start in 0..@received.size {
-    (start == @received.size - @parts.size)
-      == (is_unbroken_from(@received, start) and not @received[@received.size - 1].ends_event)
+  claim @is_cut == @since_cut.is_empty()
+  claim is_tail_of(@received, @since_cut) and is_tail_of(@since_cut, @parts)
+  claim every start in 0..@since_cut.size {
+    (start == @since_cut.size - @parts.size)
+      == (is_unbroken_from(@since_cut, start) and not @since_cut[@since_cut.size - 1].ends_event)
   }
+
+spec fn is_tail_of(messages: [Message], tail: [Message]) -> Bool {
+  tail.size <= messages.size and tail == messages[messages.size - tail.size..]
+}
 
 pub spec fn follows(earlier: Message, later: Message) -> Bool {
   later.stamp.is_next_after(earlier.stamp)
@@ -142,7 +150,7 @@ pub fn Assembler.is_inside_event(self) -> Bool {
 pub spec fn Assembler.is_unbroken_since(self, stamp: Stamp) -> Bool {
   @previous is some(previous)
     and if @parts.is_empty() {
-      previous.ends_event and previous.stamp == stamp
+      previous.ends_event and previous.stamp == stamp and not @is_cut
     } else {
       @parts[0].stamp.is_next_after(stamp)
     }
@@ -156,37 +164,46 @@ pub spec fn Assembler.has_just_had(self, messages: [Message]) -> Bool {
 
 // The whole event that this message would complete, or an empty list if there's none.
 pub spec fn Assembler.event_ended_by(self, message: Message) -> [Message] {
-  all = @received + [message]
+  all = @since_cut + [message]
   start = range_list(0, all.size).find_where(at => is_unbroken_from(all, at)) else return []
   if message.ends_event { all[start..] } else { [] }
+}
+
+// Drops any unfinished event, as a gap does. Only a snapshot is then known to begin the next.
+pub fn Assembler.cut(edit self) {
+  claim @received == old @received and @since_cut.is_empty()
+
+  @parts.clear()
+  @is_cut = true
+  @since_cut = proof_only([])
 }
 
 // Returns the messages of the event that this one completes, if all of them have arrived.
 pub fn Assembler.add(edit self, message: Message) -> List<Message>? {
   proved require not is_old(@received, message)
-  claim @received == old @received + [message]
+  claim @received == old @received + [message] and @since_cut == old @since_cut + [message]
   claim (result else []) == (old self).event_ended_by(message)
 
   // Only a whole event comes out, and every whole event does.
   claim if result is some(event) {
     message.ends_event
-      and is_unbroken_from(@received, @received.size - event.size)
-      and event == @received[@received.size - event.size..]
+      and is_unbroken_from(@since_cut, @since_cut.size - event.size)
+      and event == @since_cut[@since_cut.size - event.size..]
   }
 
-  claim every start in 0..@received.size {
-    if message.ends_event and is_unbroken_from(@received, start) {
-      result is some(event) and event == @received[start..]
+  claim every start in 0..@since_cut.size {
+    if message.ends_event and is_unbroken_from(@since_cut, start) {
+      result is some(event) and event == @since_cut[start..]
     }
   }
 
   // Of the earlier messages, only the first of the parts can still begin an unbroken event.
-  prove every start in 0..@received.size {
-    is_unbroken_from(@received + [message], start)
-      == (start == @received.size - @parts.size and @break_before(message) is none)
+  prove every start in 0..@since_cut.size {
+    is_unbroken_from(@since_cut + [message], start)
+      == (start == @since_cut.size - @parts.size and @break_before(message) is none)
   }
 
-  is_continuous = @break_before(message) is none
+  is_continuous = not @is_cut and @break_before(message) is none
   begins_event = message.body is :snapshot or (is_continuous and not @is_inside_event())
   if not is_continuous { @parts.clear() }
   if begins_event or not @parts.is_empty() { @parts.push(message) }
@@ -194,11 +211,13 @@ pub fn Assembler.add(edit self, message: Message) -> List<Message>? {
   @latest_time = max(@latest_time, message.stamp.time)
   if message.body is :snapshot { @last_snapshot = message }
   @previous = message
+  @is_cut = false
   @received = proof_only(@received + [message])
+  @since_cut = proof_only(@since_cut + [message])
 
   // This points the prover to the place where `event_ended_by` finds the event's start.
   prove if not @parts.is_empty() {
-    range_list(0, @received.size)[@received.size - @parts.size] == @received.size - @parts.size
+    range_list(0, @since_cut.size)[@since_cut.size - @parts.size] == @since_cut.size - @parts.size
   }
 
   if message.ends_event and not @parts.is_empty() { replace(edit @parts, []) } else { none }

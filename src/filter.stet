@@ -87,6 +87,7 @@ pub fn Filter.accept(edit self, message: Message) -> List<Output> {
     and not is_in_slice_of(old @slice, last.stamp, message.stamp)
 
   claim @assembler.received == old @assembler.received + if is_new { [message] } else { [] }
+  claim if is_new { @assembler.since_cut == old @assembler.since_cut + [message] }
   claim @repeat_count == old @repeat_count + if is_new { 0 } else { 1 }
   claim @publisher.depth == depth and @slice == old @slice
 
@@ -104,7 +105,9 @@ pub fn Filter.accept(edit self, message: Message) -> List<Output> {
 
   // If it could be new, it still isn't used, but the view goes stale.
   claim if is_in_doubt {
-    @is_stale() and result.has(:stale(message.stamp, :ambiguous))
+    @is_stale()
+      and result.has(:stale(message.stamp, :ambiguous))
+      and @assembler.since_cut.is_empty()
   }
 
   // Nothing from before it is then part of an event, and only a snapshot is known to begin one.
@@ -231,6 +234,7 @@ pub fn Filter.accept(edit self, message: Message) -> List<Output> {
     @repeat_count += 1
     if @assembler.is_ambiguous(message) {
       go_stale(edit @publisher, edit @replica, message.stamp, :ambiguous, edit outputs)
+      @assembler.cut()
     }
 
     return outputs
