@@ -333,3 +333,18 @@ test "an ambiguous message doesn't change the reason that the next one brings" {
     (line, reply),
   ])
 }
+
+test "the feed's first message is no restart, whatever its session" {
+  expect_steps(0s, [("7:3 5 snapshot end", "live; publish 7:3 5")])
+  expect_steps(0s, [("7:3 5 heartbeat end", "stale 7:3 5 no_snapshot")])
+}
+
+test "a restart that doesn't raise the session is never followed" {
+  session = each("1", "2")
+  expect_steps(0s, [
+    ("2:8 100 snapshot end", "live; publish 2:8 100"),
+    ("{session}:1 200 snapshot more", "stale {session}:1 200 ambiguous"),
+    ("{session}:2 200 add 1 buy 5 5 end", "stale {session}:2 200 ambiguous"),
+    ("3:1 200 snapshot end", "stale 3:1 200 restart; live; publish 3:1 200"),
+  ])
+}

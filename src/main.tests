@@ -115,6 +115,106 @@ test "a message that comes late doesn't mend its gap, and is counted" with scena
   })
 }
 
+test "strays of an earlier session are only counted, unless one has the newest time"
+    with scenarios {
+  with_tool(() => {
+    input = """
+      1:1 10 snapshot more
+      1:2 10 add 1 buy 10 5 end
+      1:3 12 fill 1 10 1 end
+      2:1 20 snapshot more
+      1:1 10 snapshot more
+      1:2 10 add 1 buy 10 5 end
+      2:2 20 add 7 sell 12 3 end
+      1:3 12 fill 1 10 1 end
+      1:4 13 cancel 1 end
+      2:3 21 fill 7 12 1 end
+      1:5 22 heartbeat end
+      """
+
+    result = run_command("--slice 0s", input: input)
+    expect result.exit_code == 0
+    expect result.stdout.lines() == [
+      "live",
+      "bid 10 5",
+      "publish 1:2 10",
+      "trade 1:3 12 10 1",
+      "bid 10 4",
+      "publish 1:3 12",
+      "stale 2:1 20 restart",
+      "live",
+      "ask 12 3",
+      "publish 2:2 20",
+      "trade 2:3 21 12 1",
+      "ask 12 2",
+      "publish 2:3 21",
+      "stale 1:5 22 ambiguous",
+    ]
+    expect result.stderr == "toplevels: messages ignored as repeated or late: 5\n"
+  })
+}
+
+test "a held trade keeps its own session across a restart" with scenarios {
+  with_tool(() => {
+    input = """
+      1 10 snapshot more
+      0:2 10 add 1 buy 10 5 end
+      3 11 fill 1 10 2 end
+      4 12 fill 1 10 1 more
+      2027010701:5 13 fill 1 10 1 end
+      2027010701:6 14 trade 10 7 end
+      2027010702:1 15 snapshot more
+      2027010702:2 15 add 1 sell 11 4 end
+      """
+
+    result = run_command("", input: input)
+    expect result.exit_code == 0
+    expect result.stdout.lines() == [
+      "live",
+      "trade 3 11 10 2",
+      "bid 10 3",
+      "publish 3 11",
+      "stale 2027010701:5 13 restart",
+      "stale 2027010702:1 15 restart",
+      "live",
+      "trade 2027010701:6 14 10 7",
+      "ask 11 4",
+      "publish 2027010702:2 15",
+    ]
+    expect result.stderr == ""
+  })
+}
+
+test "a line with a bad session is reported, and starts no session" with scenarios {
+  with_tool(() => {
+    input = """
+      07:1 10 snapshot end
+      :2 11 heartbeat end
+      7: 11 heartbeat end
+      a:2 11 heartbeat end
+      7:2:1 11 heartbeat end
+      -8:2 11 heartbeat end
+      9223372036854775808:2 11 heartbeat end
+      7:2 12 add 1 buy 10 5 end
+      9223372036854775807:1 13 snapshot end
+      """
+
+    result = run_command("--slice 0s", input: input)
+    expect result.exit_code == 1
+    expect result.stdout.lines() == [
+      "live",
+      "publish 7:1 10",
+      "bid 10 5",
+      "publish 7:2 12",
+      "stale 9223372036854775807:1 13 restart",
+      "live",
+      "publish 9223372036854775807:1 13",
+    ]
+    expect result.stderr
+      == List.filled_by(6, at => "toplevels: line {at + 2}: expected a sequence number\n").join("")
+  })
+}
+
 test "a live feed is answered as it arrives" with scenarios {
   with_tool(() => {
     process = start_command("--slice 1us")
