@@ -36,6 +36,9 @@ pub type Assembler {
     (start == @since_cut.size - @parts.size)
       == (is_unbroken_from(@since_cut, start) and not @since_cut[@since_cut.size - 1].ends_event)
   }
+  claim if is_complete(@since_cut) and @since_cut.last() is some(last) and not last.ends_event {
+    @parts == last_event_in(@since_cut)
+  }
 
 spec fn is_tail_of(messages: [Message], tail: [Message]) -> Bool {
   tail.size <= messages.size and tail == messages[messages.size - tail.size..]
@@ -58,6 +61,24 @@ pub spec fn is_unbroken_from(received: [Message], start: Int) -> Bool {
         and not received[at - 1].ends_event
         and received[at].body is not :snapshot
     }
+}
+
+// Each message is the very next one, or is a snapshot that opens the feed or a higher session.
+pub spec fn is_complete(messages: [Message]) -> Bool {
+  last = messages.last() else return true
+  earlier = messages[..messages.size - 1]
+  previous = earlier.last() else return last.body is :snapshot
+  is_complete(earlier)
+    and (follows(previous, last)
+      or (last.body is :snapshot and last.stamp.session > previous.stamp.session))
+}
+
+// In a complete feed, an event begins at each snapshot, and after each `end`.
+pub spec fn last_event_in(messages: [Message]) -> [Message] {
+  last = messages.last() else return []
+  earlier = messages[..messages.size - 1]
+  is_first = last.body is :snapshot or earlier.last()?.ends_event == true
+  if is_first { [last] } else { last_event_in(earlier) + [last] }
 }
 
 // The message is repeated or late, going only by those that were received before it.
@@ -195,6 +216,10 @@ pub fn Assembler.add(edit self, message: Message) -> List<Message>? {
     if message.ends_event and is_unbroken_from(@since_cut, start) {
       result is some(event) and event == @since_cut[start..]
     }
+  }
+
+  claim if message.ends_event and is_complete(@since_cut) {
+    result is some(event) and event == last_event_in(@since_cut)
   }
 
   // Of the earlier messages, only the first of the parts can still begin an unbroken event.

@@ -19,6 +19,10 @@ pub type Filter {
   claim if @replica is some(current) { @assembler.is_unbroken_since(current.as_of) }
   claim if @replica is some(current) { @assembler.has_just_had(current.applied) }
 
+  // Nothing is cut until a message is ignored.
+  claim @repeat_count >= 0
+  claim if @repeat_count == 0 { @assembler.since_cut == @assembler.received }
+
   // The view is never stale without the reader knowing.
   claim if @replica is none { not is_live_after(@publisher.sent) }
 
@@ -93,10 +97,10 @@ pub fn Filter.accept(edit self, message: Message) -> List<Output> {
 
   // Whatever the clock does, the very next message is taken, and none is taken twice.
   claim if old @assembler.previous is some(previous) and events.follows(previous, message) {
-    is_new
+    @assembler.received == old @assembler.received + [message]
   }
 
-  claim if (old @assembler.received).has(message) { not is_new }
+  claim if (old @assembler.received).has(message) { @assembler.received == old @assembler.received }
 
   // A repeated or late message is only counted.
   claim if not is_new and not is_in_doubt {
@@ -149,6 +153,16 @@ pub fn Filter.accept(edit self, message: Message) -> List<Output> {
   // The trades of each whole event are sent or held, once and in order, and no others are.
   claim trades_sent(result) + @publisher.held_trades
     == old @publisher.held_trades + if is_new { trades_in(whole_event) } else { [] }
+
+  // A feed that's complete and in order has nothing ignored, and loses no finished event's trades.
+  spec whole_feed = old @assembler.received + [message]
+  claim if old @repeat_count == 0 and events.is_complete(whole_feed) {
+    @repeat_count == 0
+      and if message.ends_event {
+        trades_sent(result) + @publisher.held_trades
+          == old @publisher.held_trades + trades_in(events.last_event_in(whole_feed))
+      }
+  }
 
   // A new session is announced at its first message to arrive, whatever its number and time.
   claim if old @assembler.previous is some(previous)
