@@ -109,35 +109,35 @@ These hold of what the filter returns, for every sequence of messages:
 
 - At each publication, replaying the changes gives exactly the best levels of the live orders, and
   their totals, as of the message that it names.
-- Those orders come from the latest whole snapshot and all the messages after it, with no number
-  missing, up to the end of an event. So half an event is never published. Each message changes its
-  order as the table of input says.
+- Those orders come from the latest whole snapshot and all the messages after it, in one session and
+  with no number missing, up to the end of an event. So neither half an event nor a mix of two
+  sessions' orders is ever published. Each message changes its order as the table of input says.
 - Each trade of a whole event is published or still held, once, unmerged and in order, with its own
   message's number, time, price and quantity, and no other trade is. At the start of the feed, and
-  after a gap or a restart, the first event counts as whole only if it's a snapshot.
+  after a `gap`, a `restart` or an `ambiguous`, the first event counts as whole only if it's a
+  snapshot. An event that one of those interrupts isn't whole.
+- If the feed is complete and in order, and each session opens on a snapshot, no message is ignored,
+  and every event that ends is whole, whatever the clock does.
 - When a slice ends, the input ends or the view is about to go stale, a book that isn't stale is
   published with all the trades that are held, unless the reader has all of that already. With
   `--slice 0s`, that's at the end of each event. Nothing is published at any other time.
 - A publication says `live` just when it ends a stale spell, and otherwise has a trade or a change.
   No level is in it twice, out of order, or with the total that the reader already has.
-- Among the messages that aren't ignored, each gap, restart, start without a snapshot, snapshot that
-  cuts into an event, and event that contradicts a known book is announced. So is each ignored
-  message that NOTES.md's rules call `ambiguous`. The view goes stale for nothing else, and the
-  reason given is the right one.
-- The view never stays live without a message that has the last number or the very next, or without
-  a new snapshot that's later than the last message.
+- A gap or a higher session is announced at the first message that shows it, whatever its time. So
+  is each start without a snapshot, snapshot that cuts into an event, event that contradicts a known
+  book, and ignored message that the rules above call `ambiguous`. The view goes stale for nothing
+  else, and the reason given is the right one.
 - No price is then published until a whole snapshot arrives. One that doesn't contradict itself
   always brings the book back.
-- A message is ignored just when NOTES.md's rules call it repeated or late, and is then never used.
-  The one with the very next number is taken, unless its time is from before a `restart`. No message
-  is taken twice, as long as each `restart` came with the newest time yet.
+- A message is ignored just when the rules above say, and is then counted and never used. Messages
+  are taken in order of session and number, so none is taken twice.
 
 Of the command itself, it's proved that the filter gets the depth, the slice and the messages that
 were parsed, and that all it returns is handed on to be written, unless a write fails. No index or
 sum in the program's own code can fail, short of a count or a level's total overflowing.
 
-The proofs know the feed only by its numbers and times. They can't show that those tell a restart
-from a repeat or a gap, and in a few cases they don't. Question 5 in NOTES.md lists them.
+The proofs know a session only by the name that the feed gives it. They say nothing of a restart
+that doesn't raise the session.
 
 ## What's only tested
 
@@ -146,11 +146,10 @@ from a repeat or a gap, and in a few cases they don't. Question 5 in NOTES.md li
 - That the rules for repeats and restarts recover what the exchange really did.
 
 One test runs the whole command on a made-up exchange, and compares every publication and `stale`
-line with that exchange's own book, trades and faults. It loses, repeats, delays and damages
-messages, restarts its numbering, sets its clock back, contradicts its book and cuts into events
-with a snapshot. Of the cases in question 5, it only draws the restart that's announced late and the
-sound message that's dropped, and it expects what NOTES.md says of them. Another test knows none of
-those rules. It mixes old messages in after a restart, and checks that each publication is true.
+line with that exchange's own book, trades and faults. It loses, repeats, delays, alters and damages
+messages, restarts with any number and clock, contradicts its book and cuts into events with a
+snapshot. Other tests know none of the rules for ignoring a message. They scramble several sessions,
+and check that each publication is true and that no trade comes twice.
 
 test/large.py checks the final levels and the number of trades on large, lossless feeds. With 10
 million messages, the default options handled about 2 million a second.
