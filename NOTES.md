@@ -22,7 +22,8 @@ None.
 - An ignored message doesn't close a slice, and is never the last message, the last snapshot or the
   latest time that later ones are compared with.
 - An event that's cut by a gap is dropped, with its trades. After a gap or a restart, and at the
-  start of the feed, the first event is whole only if it's a snapshot. No starting number is assumed.
+  start of the feed, the first event is whole only if it's a snapshot. No starting number is
+  assumed.
 - If no snapshot comes, the trades that are held while the view is stale are never published.
 - Snapshots and heartbeats take sequence numbers like any other message. A feed with a separate
   recovery channel has to be merged into one stream first.

@@ -52,8 +52,8 @@ message, and `more` the others.
 | `trade PRICE QUANTITY` | A trade with no visible order. |
 | `heartbeat` | Only moves time on, which closes a slice on a quiet feed. |
 
-An id is a whole number of up to 64 bits, and a quantity is a whole number above 0. A price is exact,
-with up to 9 decimal places, and lies within about 9.2 billion either side of zero.
+An id is a whole number of up to 64 bits, and a quantity is a whole number above 0. A price is
+exact, with up to 9 decimal places, and lies within about 9.2 billion either side of zero.
 
 ## Restarts, gaps and repeats
 
@@ -70,14 +70,14 @@ An ignored message makes the view stale, as `ambiguous`, in just three cases:
 - It's a snapshot of the current session, later than the last message, and not a repeat of the last
   snapshot.
 
-`ambiguous` cuts events as a gap does. Any unfinished event is dropped, with its trades, and the next
-message taken begins a whole event only if it's a snapshot. That message still brings its own reason,
-if it has one.
+`ambiguous` cuts events as a gap does. Any unfinished event is dropped, with its trades, and the
+next message taken begins a whole event only if it's a snapshot. That message still brings its own
+reason, if it has one.
 
 **Raise the session whenever the exchange restarts.** A restart that doesn't raise the session is
 never followed, and may go unseen. Its messages are ignored until their numbers pass the last one
-taken. If none of them was `ambiguous`, the later ones may then be applied to the old book, and wrong
-levels published.
+taken. If none of them was `ambiguous`, the later ones may then be applied to the old book, and
+wrong levels published.
 
 ## Output
 
