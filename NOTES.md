@@ -8,17 +8,27 @@ None.
    quantities, including a deeper level once a better one has emptied.
 2. I never see half of an exchange event.
 3. I get every trade of every whole event, once, on its own line and in order.
-4. Once a message is missing, I'm told that the view is stale, and I get no price until a fresh
-   snapshot has arrived in full.
+4. Once a missing message is given up on, I'm told that the view is stale, and I get no price until
+   a fresh snapshot has arrived in full.
 5. I'm sent only what changed, and the changes within a time slice come combined.
 6. If my feed raises its session at each restart, then whatever its clock does, no publication mixes
    two sessions' orders and no message is used twice.
-7. I'm told of a gap or a new session at the first message that shows it.
+7. I'm told of a new session at the first message that shows it, and of a gap when it's given up on.
+   With no wait, that's at the first message that shows it too.
 8. A feed that's complete and in order, with each session opening on a snapshot, loses no trade of a
    whole event, whatever its clock does.
+9. If each session's messages come together, its first one first, times never fall as numbers rise,
+   and nothing is given up on, then reordering and exact copies change nothing on standard output.
+10. While a number is awaited, I get no price or trade from beyond it.
+11. No message waits past `--wait` or `--max-waiting`, and each one that waits is taken exactly
+    once.
 
 ## Other rules
-- A late message never mends a gap, a late trade is dropped, and an old snapshot isn't fresh.
+- A message that comes after it was given up on never mends its gap. Its trade is dropped, and its
+  snapshot isn't fresh.
+- A wait is measured against each arriving message's own time, and not the latest time seen.
+- A message counts as put back in order when it arrives, even if it's later taken as a `gap`.
+- `--max-waiting` is checked even with no wait, and then has no effect.
 - An ignored message doesn't close a slice, and is never the last message, the last snapshot or the
   latest time that later ones are compared with.
 - An event that's cut by a gap is dropped, with its trades. After a gap or a restart, and at the
