@@ -243,18 +243,12 @@ pub fn Filter.accept(edit self, message: Message) -> List<Output> {
     result.is_empty() or result.last() is some(:stale(_, _))
   }
 
-  var outputs = List<Output>()
   if @assembler.is_repeat(message) {
-    @repeat_count += 1
-    if @assembler.is_ambiguous(message) {
-      go_stale(edit @publisher, edit @replica, message.stamp, :ambiguous, edit outputs)
-      @assembler.cut()
-    }
-
-    return outputs
+    return @ignore(message.stamp, @assembler.is_ambiguous(message))
   }
 
   // Any other slice closes this one, so that one wild time can't hold up all later publications.
+  var outputs = List<Output>()
   if @assembler.previous is some(previous)
       and not share_a_slice(@slice, previous.stamp, message.stamp) {
     publish(edit @publisher, @replica, edit outputs)
@@ -272,6 +266,19 @@ pub fn Filter.accept(edit self, message: Message) -> List<Output> {
   // Trades don't depend on the book, so they're kept even while it's stale.
   @publisher.hold_trades(event)
   if @slice == 0s { publish(edit @publisher, @replica, edit outputs) }
+  outputs
+}
+
+// Counts a message that won't be used. The caller says whether it's ambiguous, since that's judged
+// when it arrives, and other messages may have been taken since.
+pub fn Filter.ignore(edit self, stamp: Stamp, is_ambiguous: Bool) -> List<Output> {
+  var outputs = List<Output>()
+  @repeat_count += 1
+  if is_ambiguous {
+    go_stale(edit @publisher, edit @replica, stamp, :ambiguous, edit outputs)
+    @assembler.cut()
+  }
+
   outputs
 }
 

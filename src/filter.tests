@@ -348,3 +348,12 @@ test "a restart that doesn't raise the session is never followed" {
     ("3:1 200 snapshot end", "stale 3:1 200 restart; live; publish 3:1 200"),
   ])
 }
+
+test "a message that's ignored is counted, and is ambiguous just if the caller says so" {
+  var filter = Filter.new(2, 1s)
+  _ = filter.accept(message("1 10 snapshot end"))
+  expect text_of(filter.ignore(Stamp { sequence: 3, time: 11 }, false)) == ""
+  expect text_of(filter.ignore(Stamp { sequence: 0, time: 9 }, true))
+    == "live; publish 1 10; stale 0 9 ambiguous"
+  expect filter.repeat_count == 2
+}
