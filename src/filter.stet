@@ -9,7 +9,7 @@ import ./replica { Replica, is_whole, updates_in }
 
 pub type Filter {
   slice: Duration,
-  assembler: Assembler,
+  pub readonly assembler: Assembler,
   // This is none while the view is stale, and nothing can be published without it.
   replica: Replica?,
   publisher: Publisher,

@@ -1,15 +1,9 @@
-import ./helpers { message }
+import ./helpers { message, text_of }
 
 // Returns what each line brings out, and then what the end of the input does.
 fn replies(slice: Duration, lines: [Str]) -> List<Text> {
   var filter = Filter.new(2, slice)
   lines.map(line => text_of(filter.accept(message(line)))) + [text_of(filter.finish())]
-}
-
-fn text_of(outputs: [Output]) -> Text {
-  var text = ""
-  for output in outputs { output.write(edit text) }
-  text.trim().replace("\n", "; ")
 }
 
 // Each step has a line of input, and what it should bring out.
