@@ -1,4 +1,4 @@
-// toplevels [FILE] [--depth N] [--slice DURATION]
+// toplevels [FILE] [--depth N] [--slice DURATION] [--wait DURATION] [--max-waiting N]
 //
 // Reads an order-by-order feed, and writes the changes to its best price levels as they happen.
 must only panic explicitly
@@ -9,19 +9,26 @@ import ./feed
 import ./filter { Filter }
 import ./market { Depth }
 import ./output { Output }
+import ./sequencer { Capacity, Limits, Sequencer }
 
 // Condenses an order-by-order feed into changes to the best few prices.
 data Options {
-  file: cli.FileOrDash?,  // the feed, or standard input if there's none
-  depth: Depth = 5,       // how many levels to publish on each side
-  slice: Slice = 100ms,   // combine changes over this much feed time, or none with 0s
+  file: cli.FileOrDash?,            // the feed, or standard input if there's none
+  depth: Depth = 5,                 // how many levels to publish on each side
+  slice: FeedTime = 100ms,          // combine changes over this much feed time, or none with 0s
+  wait: FeedTime = 0s,              // wait this much feed time for a missing number
+  max_waiting: Capacity = 100_000,  // how many messages may wait
 }
 
 Options is cli.Cli {
-  file as "FILE", depth as "-d --depth N", slice as "-s --slice DURATION"
+  file as "FILE",
+  depth as "-d --depth N",
+  slice as "-s --slice DURATION",
+  wait as "--wait DURATION",
+  max_waiting as "--max-waiting N"
 }
 
-type Slice = Duration where it >= 0s, "can't be negative"
+type FeedTime = Duration where it >= 0s, "can't be negative"
 
 data OutputLost { cause: io.Error }
 
@@ -36,16 +43,27 @@ fn send(outputs: [Output], write: fn([u8]) fails io.Error) {
 // A line that can't be read is skipped. If it held a message, the next one shows the gap.
 fn run(options: Options, write: fn([u8]) fails io.Error) -> u8 {
   claim before Filter.new(depth, slice) { depth == options.depth and slice == options.slice }
-
-  // The filter gets the messages that are read, and what it returns is sent as it is.
-  claim before Filter.accept(_, message) { last feed.parse returned parsed and parsed == message }
-  claim after feed.parse returned some(parsed) { Filter.accept(message: parsed) called }
-  claim after Filter.accept returned outputs { send(outputs: outputs) called }
-  claim if succeeds {
-    any Filter.finish returned outputs { send(outputs: outputs) called }
+  claim before Sequencer.new(filter, limits) {
+    last Filter.new returned made
+      and identical(made, filter)
+      and limits.wait == options.wait
+      and limits.max_waiting == options.max_waiting
   }
 
-  var filter = Filter.new(options.depth, options.slice), line_number = 0, exit_code: u8 = 0
+  // The sequencer gets the messages that are read, and what it returns is sent as it is.
+  claim before Sequencer.accept(_, message) {
+    last feed.parse returned parsed and parsed == message
+  }
+
+  claim after feed.parse returned some(parsed) { Sequencer.accept(message: parsed) called }
+  claim after Sequencer.accept returned outputs { send(outputs: outputs) called }
+  claim if succeeds {
+    any Sequencer.finish returned outputs { send(outputs: outputs) called }
+  }
+
+  limits = Limits { wait: options.wait, max_waiting: options.max_waiting }
+  var sequencer = Sequencer.new(Filter.new(options.depth, options.slice), limits)
+  var line_number = 0, exit_code: u8 = 0
   io.reader_or_stdin(options.file?.path()).each_line(line => {
     line_number += 1
     parsed = feed.parse(line) catch problem {
@@ -53,13 +71,17 @@ fn run(options: Options, write: fn([u8]) fails io.Error) -> u8 {
       none
     }
 
-    if parsed is some(message) { send(filter.accept(message), write) }
+    if parsed is some(message) { send(sequencer.accept(message), write) }
   }) catch io.Error(cause) {
     exit_code = io.report(2, "toplevels: {cause}")
   }
 
-  send(filter.finish(), write)
-  warn_of_unpublished(filter)
+  send(sequencer.finish(), write)
+  warn_of_unpublished(sequencer.filter)
+  if sequencer.late_count > 0 {
+    Log.line("toplevels: late messages put back in order: {sequencer.late_count}")
+  }
+
   exit_code
 }
 

@@ -77,6 +77,24 @@ test "a wrong option or a missing file exits with 2" with scenarios {
   })
 }
 
+test "a wrong wait or limit on waiting exits with 2" with scenarios {
+  with_tool(() => {
+    for (option, value) in [
+      ("--wait", "-1s"),
+      ("--wait", "5"),
+      ("--wait", "500ns"),
+      ("--max-waiting", "0"),
+      ("--max-waiting", "-1"),
+      ("--max-waiting", "1.5"),
+    ] {
+      result = run_command("feed {option}={value}")
+      expect result.exit_code == 2 and result.stdout == "" and result.stderr.contains(option)
+    }
+
+    expect run_command("feed --wait 1ms --max-waiting 0").exit_code == 2
+  })
+}
+
 test "a line that can't be read is reported, and leaves a gap" with scenarios {
   with_tool(() => {
     expect run_command(
@@ -222,6 +240,207 @@ test "a live feed is answered as it arrives" with scenarios {
     expect becomes_true(1s, () => process.stdout() == "live\npublish 1 0\n")
     process.type_text("4 1000 heartbeat end\n")
     expect becomes_true(1s, () => process.stdout() == "live\npublish 1 0\nstale 4 1000 gap\n")
+    process.close_input()
+    expect process.wait_for_exit(1s) == 0
+  })
+}
+
+// Runs the command, and expects these lines, and these counts on standard error.
+fn expect_run(arguments: Str, input: Str, output: [Str], ignored: Int, late: Int) {
+  var stderr = ""
+  if ignored > 0 {
+    stderr.add("toplevels: messages ignored as repeated or late: {ignored}\n")
+  }
+
+  if late > 0 {
+    stderr.add("toplevels: late messages put back in order: {late}\n")
+  }
+
+  with_tool(() => {
+    expect run_command(arguments, input: input)
+      == CommandResult { stdout: output.join("\n") + "\n", stderr }
+  })
+}
+
+test "with a wait, late messages are put back in order" with scenarios {
+  input = """
+    1 10 snapshot more
+    3 10 add 2 buy 9 7 end
+    2 10 add 1 buy 10 5 more
+    6 30 add 3 sell 11 4 end
+    5 20 fill 2 9 1 end
+    4 20 fill 1 10 5 more
+    """
+
+  output = [
+    "live", "bid 10 5", "bid 9 7", "publish 3 10", "trade 4 20 10 5", "trade 5 20 9 1", "bid 10 0",
+    "bid 9 6", "publish 5 20", "ask 11 4", "publish 6 30",
+  ]
+  expect_run("--slice 0s --wait 1us", input, output, ignored: 0, late: 3)
+}
+
+test "a missing message is used until it's given up on, and then ignored" with scenarios {
+  input = """
+    1 0 snapshot end
+    3 100 trade 10 3 end
+    4 1099 heartbeat end
+    2 1500 trade 10 2 end
+    6 2000 heartbeat end
+    7 3000 trade 10 7 end
+    5 1900 trade 10 5 end
+    8 3100 snapshot end
+    """
+
+  output = [
+    "live", "publish 1 0", "trade 2 1500 10 2", "publish 2 1500", "trade 3 100 10 3",
+    "publish 3 100", "stale 6 2000 gap", "live", "trade 7 3000 10 7", "publish 8 3100",
+  ]
+  expect_run("--slice 0s --wait 1us", input, output, ignored: 1, late: 1)
+}
+
+test "merged A and B lines read as one feed" with scenarios {
+  input = """
+    1 0 snapshot end
+    1 0 snapshot end
+    2 100 add 1 buy 10 5 end
+    4 1200 fill 1 10 2 end
+    2 100 add 1 buy 10 5 end
+    4 1200 fill 1 10.0 2 end
+    3 900 add 2 buy 10 1 end
+    3 900 add 2 buy 10 1 end
+    5 1300 cancel 2 end
+    """
+
+  output = ["live", "bid 10 6", "publish 3 900", "trade 4 1200 10 2", "bid 10 3", "publish 5 1300"]
+  expect_run("--slice 1us --wait 5us", input, output, ignored: 4, late: 1)
+}
+
+test "any waiting message's time can end a wait" with scenarios {
+  input = """
+    1 0 snapshot end
+    3 9000 heartbeat end
+    5 200 snapshot more
+    7 900 add 2 sell 11 4 end
+    8 1200 fill 2 11 1 end
+    2 50 trade 10 9 end
+    6 800 add 1 buy 10 5 more
+    """
+
+  output = [
+    "live", "publish 1 0", "stale 3 9000 gap", "stale 5 200 gap", "live", "bid 10 5", "ask 11 4",
+    "publish 7 900", "trade 8 1200 11 1", "ask 11 3", "publish 8 1200",
+  ]
+  expect_run("--slice 0s --wait 1us", input, output, ignored: 1, late: 1)
+}
+
+test "only so many messages may wait, and copies don't count" with scenarios {
+  input = """
+    1 10 snapshot end
+    3 10 heartbeat end
+    4 10 trade 10 4 end
+    4 10 trade 10 4 end
+    2 10 trade 10 2 end
+    7 10 add 1 buy 10 5 end
+    8 10 fill 1 10 1 end
+    6 10 snapshot more
+    5 10 trade 10 5 end
+    """
+
+  output = [
+    "live", "publish 1 10", "trade 2 10 10 2", "publish 2 10", "trade 4 10 10 4", "publish 4 10",
+    "stale 6 10 gap", "live", "bid 10 5", "publish 7 10", "trade 8 10 10 1", "bid 10 4",
+    "publish 8 10",
+  ]
+  expect_run("--slice 0s --wait 1s --max-waiting 2", input, output, ignored: 2, late: 2)
+}
+
+test "a copy that differs from a waiting message is ambiguous, and ends every wait" with scenarios {
+  input = """
+    1 10 snapshot end
+    3 12 snapshot more
+    4 12 add 1 buy 10 5 more
+    5 12 add 2 buy 9 1 more
+    4 12 add 1 buy 10 6 more
+    2 11 trade 10 2 end
+    6 12 add 3 sell 11 1 end
+    8 14 snapshot end
+    5 13 heartbeat end
+    """
+
+  output = [
+    "live",
+    "publish 1 10",
+    "stale 3 12 gap",
+    "stale 4 12 ambiguous",
+    "stale 8 14 gap",
+    "live",
+    "publish 8 14",
+    "stale 5 13 ambiguous",
+  ]
+  expect_run("--slice 0s --wait 1s", input, output, ignored: 3, late: 0)
+}
+
+test "a restart and the end of the input end every wait" with scenarios {
+  input = """
+    1:1 10 snapshot more
+    1:2 10 add 1 buy 10 5 end
+    1:5 13 trade 10 5 end
+    1:4 12 heartbeat end
+    2:1 5 snapshot more
+    2:3 5 add 8 sell 21 2 end
+    1:3 11 cancel 1 end
+    2:2 5 add 7 buy 20 1 more
+    2:6 7 add 7 buy 20 1 end
+    2:5 7 snapshot more
+    """
+
+  output = [
+    "live",
+    "bid 10 5",
+    "publish 1:2 10",
+    "stale 1:4 12 gap",
+    "stale 2:1 5 restart",
+    "live",
+    "trade 1:5 13 10 5",
+    "bid 20 1",
+    "ask 21 2",
+    "publish 2:3 5",
+    "stale 2:5 7 gap",
+    "live",
+    "bid 20 1",
+    "publish 2:6 7",
+  ]
+  expect_run("--wait 1s", input, output, ignored: 1, late: 3)
+}
+
+test "an unreadable line ends no wait, and the count of late messages comes last" with scenarios {
+  with_tool(() => {
+    input = "1 0 snapshot end\n3 0 heartbeat more\n4 9000 heartbeat\n2 0 trade 10 1 end\n"
+    result = run_command("--wait 1us", input: input)
+    expect result.exit_code == 1 and result.stdout == "live\ntrade 2 0 10 1\npublish 2 0\n"
+    expect result.stderr.lines() == [
+      "toplevels: line 3: expected the line to finish with end or more",
+      "toplevels: the input ended inside an event, which wasn't published",
+      "toplevels: late messages put back in order: 1",
+    ]
+  })
+}
+
+test "a live feed is answered as soon as it's settled, and silence ends no wait" with scenarios {
+  with_tool(() => {
+    process = start_command("--slice 0s --wait 1us")
+    process.type_text("1 0 snapshot end\n3 0 add 1 buy 10 5 end\n")
+    var expected = "live\npublish 1 0\n"
+    expect becomes_true(1s, () => process.stdout() == expected)
+    expect not becomes_true(5s, () => process.stdout() != expected)
+
+    process.type_text("2 0 heartbeat end\n5 0 heartbeat end\n")
+    expected.add("bid 10 5\npublish 3 0\n")
+    expect becomes_true(1s, () => process.stdout() == expected)
+
+    process.type_text("6 1000 heartbeat end\n")
+    expected.add("stale 5 0 gap\n")
+    expect becomes_true(1s, () => process.stdout() == expected)
     process.close_input()
     expect process.wait_for_exit(1s) == 0
   })
