@@ -14,6 +14,7 @@ pub data Transcript {
   // The numbers of the lines that were cut short.
   unreadable: List<Int> = [],
   ignored_count: Int = 0,
+  late_count: Int = 0,
   is_inside_event: Bool = false,
   // The trades of whole events that the reader hasn't had yet.
   owed_trades: List<Text> = [],
@@ -48,7 +49,13 @@ fn Sent.line(self) -> Text {
 fn Sent.ends_event(self) -> Bool { @outcome is not none }
 fn Sent.is_snapshot(self) -> Bool { @body == "snapshot" }
 
-pub fn transcript(seed: Int, depth: Int, slice_nanos: Int) -> Transcript {
+pub fn transcript(
+  seed: Int,
+  depth: Int,
+  slice_nanos: Int,
+  wait_nanos: Int = 0,
+  max_waiting: Int = 100_000,
+) -> Transcript {
   var exchange = Exchange { rng: random.new(seed), depth }
   exchange.session = exchange.rng.below(2)
   var is_snapshot = not exchange.one_in(4), restart_odds = 25
@@ -66,8 +73,9 @@ pub fn transcript(seed: Int, depth: Int, slice_nanos: Int) -> Transcript {
     }
   }
 
-  var reader = Reader { slice_nanos }
+  var reader = Reader { slice_nanos, wait_nanos, max_waiting }
   carry(exchange.sent, edit exchange.rng, edit reader)
+  reader.give_up_on_all()
   reader.mark_due()
   reader.transcript
 }
@@ -254,7 +262,7 @@ fn carry(messages: [Sent], edit rng: random.Rng, edit reader: Reader) {
 
     // This is what a restart that doesn't raise the session sends: an old number on a new message.
     if reader.taken.last() is some(last) and rng.below(60) == 0 {
-      original = drawn_from(messages[..last.place + 1], edit rng)
+      original = drawn_from(messages[..last.place + 1] + reader.waiting, edit rng)
       reader.receive(Sent {
         ..original,
         time: max(original.time + (rng.below(5) - 2) * 200, 0),
@@ -274,6 +282,9 @@ fn drawn_from(messages: [Sent], edit rng: random.Rng) -> Sent {
 // the program has only its line.
 type Reader {
   slice_nanos: Int,
+  wait_nanos: Int,
+  max_waiting: Int,
+  waiting: List<Sent> = [],
   taken: List<Sent> = [],
   // The place from which it has had every message, and no reason to doubt that.
   unbroken_from: Int = 0,
@@ -292,17 +303,51 @@ fn Reader.receive_cut(edit self, sent: Sent, lost_bytes: Int) {
 
 fn Reader.receive(edit self, sent: Sent) {
   @transcript.lines.push(sent.line())
-  if @taken.last() is some(last) {
-    if sent.place <= last.place {
-      @transcript.ignored_count += 1
-      if @is_ambiguous(sent, last) {
-        @unbroken_from = last.place + 1
-        @mark_stale(sent, "ambiguous")
-      }
-
-      return
+  last = @taken.last() else return @take_in(sent)
+  if sent.place <= last.place {
+    @ignore(sent, @is_ambiguous(sent, last))
+  } else if @waiting.first_where(early => early.place == sent.place) is some(original) {
+    @ignore(sent, sent.line() != original.line())
+  } else if @wait_nanos == 0 or sent.session != last.session {
+    @give_up_on_all()
+    @take_in(sent)
+  } else {
+    if @waiting.any(early => early.place > sent.place) { @transcript.late_count += 1 }
+    if sent.place == last.place + 1 { @take_with_followers(sent) } else { @waiting.push(sent) }
+    while @waiting.size > @max_waiting
+        or @waiting.any(early => early.time + @wait_nanos <= sent.time) {
+      @give_up()
     }
+  }
+}
 
+fn Reader.ignore(edit self, sent: Sent, is_ambiguous: Bool) {
+  @transcript.ignored_count += 1
+  if not is_ambiguous { return }
+  @give_up_on_all()
+  @unbroken_from = @taken[@taken.size - 1].place + 1
+  @mark_stale(sent, "ambiguous")
+}
+
+fn Reader.give_up_on_all(edit self) {
+  while not @waiting.is_empty() { @give_up() }
+}
+
+fn Reader.give_up(edit self) {
+  @waiting.sort_by(early => early.place)
+  lowest = @waiting.remove(0)
+  @take_with_followers(lowest)
+}
+
+fn Reader.take_with_followers(edit self, sent: Sent) {
+  @take_in(sent)
+  at = @waiting.find_where(early => early.place == sent.place + 1) else return
+  follower = @waiting.remove(at)
+  @take_with_followers(follower)
+}
+
+fn Reader.take_in(edit self, sent: Sent) {
+  if @taken.last() is some(last) {
     if @slice_nanos > 0 and sent.time / @slice_nanos != last.time / @slice_nanos { @mark_due() }
   }
 
@@ -383,4 +428,13 @@ test "the exchange draws every kind of fault, and still has plenty to publish" {
   ]
   expect publication_count > 300
   expect transcripts.any(drawn => drawn.ignored_count > 0 and not drawn.unreadable.is_empty())
+}
+
+test "with a wait, the exchange draws both late messages and gaps" {
+  transcripts = List.filled_by(10, seed => transcript(seed, 3, 1000, 1000, 8))
+  expect transcripts.sum(drawn => drawn.late_count) > 20
+  expect transcripts
+      .flat_map(drawn => drawn.notices)
+      .count(notice => notice is :stale(line) and line.ends_with("gap"))
+    > 20
 }

@@ -512,11 +512,26 @@ fn warnings(expected: Transcript) -> List<Text> {
     lines.push("the input ended while stale, with trades unpublished: {expected.owed_trades.size}")
   }
 
+  if expected.late_count > 0 {
+    lines.push("late messages put back in order: {expected.late_count}")
+  }
+
   lines.map(line => "toplevels: {line}")
+}
+
+fn expect_transcript(arguments: Str, expected: Transcript) {
+  with_tool(() => {
+    result = run_command(arguments, input: expected.lines.join("\n"))
+    expect result.exit_code == if expected.unreadable.is_empty() { 0 } else { 1 }
+    expect result.stderr.lines().map(line => Text(line)) == warnings(expected)
+    expect replay(result.stdout) == expected.notices
+  })
 }
 
 type SmallDepth = Int where 1 <= it <= 7
 type SliceMicros = Int where 0 <= it <= 5
+type WaitMicros = Int where 0 <= it <= 3
+type SmallCapacity = Int where 1 <= it <= 20
 
 test "the output replays to the exchange's own best levels and trades" (
   seed: Int,
@@ -524,12 +539,17 @@ test "the output replays to the exchange's own best levels and trades" (
   micros: SliceMicros,
 ) with scenarios {
   expected = exchange.transcript(seed, depth, micros * 1000)
-  with_tool(() => {
-    result = run_command("--depth {depth} --slice {micros}us", input: expected.lines.join("\n"))
-    expect result.exit_code == if expected.unreadable.is_empty() { 0 } else { 1 }
-    expect result.stderr.lines().map(line => Text(line)) == warnings(expected)
-    expect replay(result.stdout) == expected.notices
-  })
+  expect_transcript("--depth {depth} --slice {micros}us", expected)
+}
+
+test "the output replays to the exchange's own levels and trades, with any wait" (
+  seed: Int,
+  slice: SliceMicros,
+  wait: WaitMicros,
+  max_waiting: SmallCapacity,
+) with scenarios {
+  expected = exchange.transcript(seed, 5, slice * 1000, wait * 1000, max_waiting)
+  expect_transcript("--slice {slice}us --wait {wait}us --max-waiting {max_waiting}", expected)
 }
 
 // The lines of one session, which is numbered by the price of all its orders, and whose times come
