@@ -598,13 +598,14 @@ type Truth { lines: List<Text> = [], views: Map<Text, View> = Map(), trades: Lis
 
 // The sessions' numbers and times are few, and so overlap. Each opens on a snapshot, has its orders
 // at a price of its own, and may stop inside an event.
-fn three_sessions(edit rng: random.Rng) -> Truth {
+fn three_sessions(edit rng: random.Rng, can_time_fall: Bool = true) -> Truth {
   var truth = Truth {}
   for session in 1..=3 {
     first = rng.below(8)
-    var view = View(), trades = List<Text>(), ends_event = true
+    var view = View(), trades = List<Text>(), ends_event = true, time = 0
     for sequence in first..=first + rng.below(10) {
-      stamp = "{session}:{sequence} {rng.below(20)}"
+      time = if can_time_fall { rng.below(20) } else { time + 400 * rng.below(3) }
+      stamp = "{session}:{sequence} {time}"
       var body = "add {session * 100 + sequence} buy {session} 1"
       if sequence == first or (ends_event and rng.below(4) == 0) {
         body = "snapshot"
@@ -640,9 +641,9 @@ fn scrambled(lines: [Text], edit rng: random.Rng) -> List<Text> {
 }
 
 // Runs the command on these lines, checks that each publication is true, and returns the trades.
-fn published_trades(lines: [Text], slice: Str, truth: Truth) -> List<Text> {
+fn published_trades(lines: [Text], arguments: Str, truth: Truth) -> List<Text> {
   var published = List<Text>()
-  for notice in replay(run_command("--slice {slice}", input: lines.join("\n")).stdout) {
+  for notice in replay(run_command(arguments, input: lines.join("\n")).stdout) {
     if notice is :published(line, trades, view) {
       expect view == truth.views.get(line)
       published.extend(trades)
@@ -658,8 +659,11 @@ test "whichever messages arrive, every publication is true and no trade comes tw
   with_tool(() => {
     for _ in 0..10 {
       truth = three_sessions(edit rng)
-      trades = published_trades(scrambled(truth.lines, edit rng), "0s", truth)
-      expect trades == truth.trades.filter(trade => trades.has(trade))
+      lines = scrambled(truth.lines, edit rng)
+      for arguments in ["--slice 0s", "--slice 0s --wait 1us --max-waiting 3"] {
+        trades = published_trades(lines, arguments, truth)
+        expect trades == truth.trades.filter(trade => trades.has(trade))
+      }
     }
   })
 }
@@ -671,8 +675,36 @@ test "a feed that's complete and in order loses no trade, whatever its clock doe
     for slice in ["0s", "1s"] {
       for _ in 0..5 {
         truth = three_sessions(edit rng)
-        expect published_trades(truth.lines, slice, truth) == truth.trades
+        expect published_trades(truth.lines, "--slice {slice}", truth) == truth.trades
+        expect published_trades(truth.lines, "--slice {slice} --wait 1us", truth) == truth.trades
       }
+    }
+  })
+}
+
+// Shuffles each session's lines among copies of some of them, but keeps its first line first.
+fn reordered(lines: [Text], edit rng: random.Rng) -> List<Text> {
+  var arrived = List<Text>()
+  for session in lines.chunks_by(line => Text(line.cut(':').0)) {
+    var rest = copy session[1..]
+    while rng.below(4) > 0 { rest.push(session[rng.below(session.size)]) }
+    rng.shuffle(edit rest)
+    arrived.push(session[0])
+    arrived.append(rest)
+  }
+
+  arrived
+}
+
+test "if nothing is given up on, reordering and exact copies change no output" (seed: Int)
+    with scenarios {
+  var rng = random.new(seed)
+  with_tool(() => {
+    for slice in ["0s", "1us", "1s"] {
+      lines = three_sessions(edit rng, can_time_fall: false).lines
+      arrived = reordered(lines, edit rng)
+      expect run_command("--slice {slice} --wait 1s", input: arrived.join("\n")).stdout
+        == run_command("--slice {slice}", input: lines.join("\n")).stdout
     }
   })
 }
