@@ -1,6 +1,7 @@
 // Waits for missing messages, and hands the feed to the filter in order.
 import ./feed { Message }
 import ./filter { Filter }
+import ./market { Unsigned }
 import ./output { Output }
 import ./waiting { Waiting }
 
@@ -73,7 +74,7 @@ pub fn Sequencer.finish(edit self) -> List<Output> {
   outputs
 }
 
-fn is_next(filter: Filter, sequence: Int) -> Bool {
+fn is_next(filter: Filter, sequence: Unsigned) -> Bool {
   filter.assembler.previous is some(previous) and sequence - previous.stamp.sequence == 1
 }
 

@@ -1,6 +1,7 @@
 // The messages of one session that have arrived ahead of their turn.
 import sorted
 import ./feed { Message }
+import ./market { Unsigned }
 
 // Times needn't rise with numbers, so they have an index of their own, keyed by time and number.
 pub type Waiting {
@@ -14,7 +15,7 @@ pub fn Waiting.new() -> Waiting {
 
 pub fn Waiting.count(self) -> Int { @by_number.size }
 pub fn Waiting.get(self, sequence: Int) -> Message? { @by_number.get(sequence) }
-pub fn Waiting.lowest_number(self) -> Int? { @by_number.first()?.key }
+pub fn Waiting.lowest_number(self) -> Unsigned? { @by_number.first()?.value.stamp.sequence }
 pub fn Waiting.earliest_time(self) -> Int? { @by_time.first()?.key.0 }
 
 pub fn Waiting.has_number_above(self, sequence: Int) -> Bool {
