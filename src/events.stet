@@ -167,6 +167,10 @@ pub fn Assembler.is_inside_event(self) -> Bool {
   @previous is some(previous) and not previous.ends_event
 }
 
+pub spec fn Assembler.has_reached(self, stamp: Stamp) -> Bool {
+  @previous is some(previous) and not stamp.is_beyond(previous.stamp)
+}
+
 // An event ended at this stamp, and all that has come since is the start of the next.
 pub spec fn Assembler.is_unbroken_since(self, stamp: Stamp) -> Bool {
   @previous is some(previous)

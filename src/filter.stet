@@ -12,7 +12,7 @@ pub type Filter {
   pub readonly assembler: Assembler,
   // This is none while the view is stale, and nothing can be published without it.
   replica: Replica?,
-  publisher: Publisher,
+  pub readonly publisher: Publisher,
   pub readonly repeat_count: Int = 0,
 }
   // The replica has every message since its snapshot, but for those of an unfinished event.
@@ -25,6 +25,11 @@ pub type Filter {
 
   // The view is never stale without the reader knowing.
   claim if @replica is none { not is_live_after(@publisher.sent) }
+
+  // No price or trade comes from beyond the last message taken.
+  claim every stamp: Stamp {
+    if @publisher.has_used(stamp) { @assembler.has_reached(stamp) }
+  }
 
   // With no slice, nothing waits to be published.
   claim if @slice == 0s and @replica is some(current) {
@@ -259,6 +264,7 @@ pub fn Filter.accept(edit self, message: Message) -> List<Output> {
   }
 
   event = @assembler.add(message) else return outputs
+  prove every part in event { not part.stamp.is_beyond(message.stamp) }
   apply(edit @replica, event) catch conflict {
     go_stale(edit @publisher, edit @replica, message.stamp, :conflict(conflict), edit outputs)
   }
@@ -272,6 +278,32 @@ pub fn Filter.accept(edit self, message: Message) -> List<Output> {
 // Counts a message that won't be used. The caller says whether it's ambiguous, since that's judged
 // when it arrives, and other messages may have been taken since.
 pub fn Filter.ignore(edit self, stamp: Stamp, is_ambiguous: Bool) -> List<Output> {
+  spec notice = Output.stale(stamp, :ambiguous)
+  spec depth = old @publisher.depth
+
+  claim @repeat_count == old @repeat_count + 1 and @assembler.received == old @assembler.received
+  claim @publisher.depth == depth and @slice == old @slice
+  claim @publisher.sent == old @publisher.sent + result
+  claim trades_sent(result) + @publisher.held_trades == old @publisher.held_trades
+  claim if is_ambiguous {
+    @is_stale() and result.last() == notice and @assembler.since_cut.is_empty()
+  } else {
+    result.is_empty() and identical(self, Filter { ..old self, repeat_count: @repeat_count })
+  }
+
+  // Before the notice, the reader gets every trade that's held and the true best levels.
+  claim if is_ambiguous and old @replica is some(current) {
+    if result == [notice] {
+      is_up_to_date(old @publisher.sent, current, depth) and (old @publisher.held_trades).is_empty()
+    } else {
+      result.size == 2
+        and publishes(old @publisher.sent + [result[0]], current, depth)
+        and @publisher.held_trades.is_empty()
+    }
+  }
+
+  claim if is_ambiguous and (old self).is_stale() { result == [notice] }
+
   var outputs = List<Output>()
   @repeat_count += 1
   if is_ambiguous {

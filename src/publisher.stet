@@ -55,6 +55,15 @@ pub spec fn shows_true_best(sent: [Output], replica: Replica, depth: Int) -> Boo
     }
 }
 
+// A publication or a trade has this stamp, and has been sent or is held.
+pub spec fn Publisher.has_used(self, stamp: Stamp) -> Bool {
+  opaque
+  any trade in @held_trades { trade.stamp == stamp } or any output in @sent {
+    output is :publication(news)
+      and (news.as_of == stamp or any trade in news.trades { trade.stamp == stamp })
+  }
+}
+
 pub spec fn trades_in(messages: [Message]) -> [Trade] {
   messages.filter_map(message => trade_of(message))
 }
@@ -80,6 +89,7 @@ fn trade_of(message: Message) -> Trade? {
 
 pub fn Publisher.new(depth: Depth) -> Publisher {
   claim result.depth == depth and result.sent.is_empty() and result.held_trades.is_empty()
+  claim every stamp: Stamp { not result.has_used(stamp) }
 
   Publisher { depth }
 }
@@ -88,6 +98,11 @@ pub fn Publisher.new(depth: Depth) -> Publisher {
 pub fn Publisher.hold_trades(edit self, event: [Message]) {
   claim identical(self, Publisher { ..old self, held_trades: @held_trades })
   claim @held_trades == old @held_trades + trades_in(event)
+  claim every stamp: Stamp {
+    if @has_used(stamp) {
+      (old self).has_used(stamp) or any part in event { part.stamp == stamp }
+    }
+  }
 
   @held_trades.append(event.filter_map(message => trade_of(message)))
 }
@@ -100,6 +115,9 @@ pub fn Publisher.publish(edit self, replica: Replica) -> Publication? {
   // Replaying all of the output now gives the true best levels, as of the publication's stamp.
   claim is_live_after(@sent) and shows_true_best(@sent, replica, @depth)
   claim if result is some(news) { news.as_of == replica.as_of and is_news(old @sent, news) }
+  claim every stamp: Stamp {
+    if @has_used(stamp) { (old self).has_used(stamp) or stamp == replica.as_of }
+  }
 
   // Every held trade goes out, as it came in.
   claim @held_trades.is_empty()
@@ -138,6 +156,9 @@ pub fn Publisher.publish(edit self, replica: Replica) -> Publication? {
 pub fn Publisher.withdraw(edit self, stamp: Stamp, fault: Fault) -> Output {
   claim result == :stale(stamp, fault) and @sent == old @sent + [result]
   claim @depth == old @depth and @held_trades == old @held_trades
+  claim every other: Stamp {
+    if @has_used(other) { (old self).has_used(other) }
+  }
 
   notice = Output.stale(stamp, fault)
   @is_live = false
