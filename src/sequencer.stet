@@ -40,38 +40,31 @@ fn Sequencer.classify(self, message: Message) -> Arrival {
 pub fn Sequencer.accept(edit self, message: Message) -> List<Output> {
   if @limits.wait == 0s { return @filter.accept(message) }
 
-  var outputs = List<Output>()
   match @classify(message) {
-    :repeat => return @filter.ignore(message.stamp, is_ambiguous: false)
+    :repeat => @filter.ignore(message.stamp, is_ambiguous: false)
     :ambiguous => {
-      give_up_on_all(edit @waiting, edit @filter, edit outputs)
-      outputs.append(@filter.ignore(message.stamp, is_ambiguous: true))
+      outputs = give_up_on_all(edit @waiting, edit @filter)
+      outputs + @filter.ignore(message.stamp, is_ambiguous: true)
     }
     :opening => {
-      give_up_on_all(edit @waiting, edit @filter, edit outputs)
-      outputs.append(@filter.accept(message))
+      outputs = give_up_on_all(edit @waiting, edit @filter)
+      outputs + @filter.accept(message)
     }
+    // Most messages come in order, and this saves storing them.
+    :new if @waiting.count() == 0 and is_next(@filter, message.stamp.sequence) =>
+      @filter.accept(message)
     :new => {
-      // Most messages come in order, and this saves storing them.
-      if @waiting.count() == 0 and is_next(@filter, message.stamp.sequence) {
-        return @filter.accept(message)
-      }
-
       if @waiting.has_number_above(message.stamp.sequence) { @late_count += 1 }
       @waiting.add(message)
-      take_those_due(edit @waiting, edit @filter, @limits, message.stamp.time, edit outputs)
+      take_those_due(edit @waiting, edit @filter, @limits, message.stamp.time)
     }
   }
-
-  outputs
 }
 
 // Takes all that's waiting and publishes the last slice, at the end of the input.
 pub fn Sequencer.finish(edit self) -> List<Output> {
-  var outputs = List<Output>()
-  give_up_on_all(edit @waiting, edit @filter, edit outputs)
-  outputs.append(@filter.finish())
-  outputs
+  outputs = give_up_on_all(edit @waiting, edit @filter)
+  outputs + @filter.finish()
 }
 
 fn is_next(filter: Filter, sequence: Unsigned) -> Bool {
@@ -89,18 +82,23 @@ fn take_those_due(
   edit filter: Filter,
   limits: Limits,
   now: Int,
-  edit outputs: List<Output>,
-) {
+) -> List<Output> {
+  var outputs = List<Output>()
   while waiting.lowest_number() is some(lowest)
       and (is_next(filter, lowest) or limits.are_exceeded(waiting, now)) {
-    take_lowest(edit waiting, edit filter, edit outputs)
+    outputs.append(take_lowest(edit waiting, edit filter))
   }
+
+  outputs
 }
 
-fn give_up_on_all(edit waiting: Waiting, edit filter: Filter, edit outputs: List<Output>) {
-  while waiting.count() > 0 { take_lowest(edit waiting, edit filter, edit outputs) }
+fn give_up_on_all(edit waiting: Waiting, edit filter: Filter) -> List<Output> {
+  var outputs = List<Output>()
+  while waiting.count() > 0 { outputs.append(take_lowest(edit waiting, edit filter)) }
+  outputs
 }
 
-fn take_lowest(edit waiting: Waiting, edit filter: Filter, edit outputs: List<Output>) {
-  if waiting.pop() is some(message) { outputs.append(filter.accept(message)) }
+fn take_lowest(edit waiting: Waiting, edit filter: Filter) -> List<Output> {
+  message = waiting.pop() else return []
+  filter.accept(message)
 }
