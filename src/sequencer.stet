@@ -1,4 +1,5 @@
 // Waits for missing messages, and hands the feed to the filter in order.
+import ./events
 import ./feed { Message }
 import ./filter { Filter }
 import ./market { Unsigned }
@@ -17,8 +18,55 @@ pub type Sequencer {
   // How many messages were put back in order.
   pub readonly late_count: Int = 0,
 }
+  // A message only waits while an earlier number is missing, and never past the limit on how many.
+  claim are_ahead(@waiting, @filter, 2)
+  claim @waiting.count() <= if @limits.wait == 0s { 0 } else { @limits.max_waiting }
+
+spec fn taken(filter: Filter) -> [Message] { filter.assembler.received }
+
+// Each waiting message is of the filter's session, and at least this many numbers beyond it.
+spec fn are_ahead(waiting: Waiting, filter: Filter, distance: Int) -> Bool {
+  every early: Message {
+    if waiting.has(early) {
+      filter.assembler.previous is some(previous)
+        and early.stamp.session == previous.stamp.session
+        and early.stamp.sequence >= previous.stamp.sequence + distance
+    }
+  }
+}
+
+// The filter has gone on from where it was, and `outputs` is all that it has had to say since.
+spec fn continues(before: Filter, after: Filter, outputs: [Output]) -> Bool {
+  after.publisher.sent == before.publisher.sent + outputs
+    and taken(before).size <= taken(after).size
+    and taken(after)[..taken(before).size] == taken(before)
+}
+
+// Messages have only moved from waiting to being taken, lowest first.
+spec fn have_moved(waited: Waiting, before: Filter, waiting: Waiting, after: Filter) -> Bool {
+  after.repeat_count == before.repeat_count
+    and are_ahead(waiting, after, 1)
+    and taken(after).size + waiting.count() == taken(before).size + waited.count()
+    and every message: Message {
+      if waiting.has(message) { waited.has(message) }
+    }
+    and every message: Message {
+      is_kept(waiting, after, message) == is_kept(waited, before, message)
+    }
+}
+
+spec fn is_kept(waiting: Waiting, filter: Filter, message: Message) -> Bool {
+  waiting.has(message) or taken(filter).has(message)
+}
+
+spec fn Limits.is_overdue(self, message: Message, now: Int) -> Bool {
+  message.stamp.time + @wait.micros() * 1000 <= now
+}
 
 pub fn Sequencer.new(take filter: Filter, limits: Limits) -> Sequencer {
+  claim identical(result.filter, old filter) and result.limits == limits
+  claim result.waiting.count() == 0 and result.late_count == 0
+
   Sequencer { limits, filter, waiting: Waiting.new() }
 }
 
@@ -38,6 +86,26 @@ fn Sequencer.classify(self, message: Message) -> Arrival {
 
 // Takes the next message to arrive, and returns what the reader should be told now.
 pub fn Sequencer.accept(edit self, message: Message) -> List<Output> {
+  spec waited = old @waiting
+  spec original = waited.get(message.stamp.sequence)
+  spec is_copy = original?.stamp.session == message.stamp.session
+  spec is_old = events.is_old(taken(old @filter), message)
+  spec is_ignored = is_old or is_copy
+
+  claim @limits == old @limits and continues(old @filter, @filter, result)
+  claim @filter.repeat_count == old @filter.repeat_count + if is_ignored { 1 } else { 0 }
+
+  // Each message that isn't ignored is taken or waits, and no other does.
+  claim every other: Message {
+    is_kept(@waiting, @filter, other)
+      == (is_kept(waited, old @filter, other) or (other == message and not is_ignored))
+  }
+
+  // No message waits past its time.
+  claim every early: Message {
+    if @waiting.has(early) and not is_ignored { not @limits.is_overdue(early, message.stamp.time) }
+  }
+
   if @limits.wait == 0s { return @filter.accept(message) }
 
   match @classify(message) {
@@ -63,6 +131,11 @@ pub fn Sequencer.accept(edit self, message: Message) -> List<Output> {
 
 // Takes all that's waiting and publishes the last slice, at the end of the input.
 pub fn Sequencer.finish(edit self) -> List<Output> {
+  claim continues(old @filter, @filter, result) and @waiting.count() == 0
+  claim every message: Message {
+    taken(@filter).has(message) == is_kept(old @waiting, old @filter, message)
+  }
+
   outputs = give_up_on_all(edit @waiting, edit @filter)
   outputs + @filter.finish()
 }
@@ -83,9 +156,20 @@ fn take_those_due(
   limits: Limits,
   now: Int,
 ) -> List<Output> {
+  proved require are_ahead(waiting, filter, 1)
+  claim have_moved(old waiting, old filter, waiting, filter)
+  claim continues(old filter, filter, result)
+  claim are_ahead(waiting, filter, 2) and waiting.count() <= limits.max_waiting
+  claim every early: Message {
+    if waiting.has(early) { not limits.is_overdue(early, now) }
+  }
+
   var outputs = List<Output>()
   while waiting.lowest_number() is some(lowest)
       and (is_next(filter, lowest) or limits.are_exceeded(waiting, now)) {
+    invariant have_moved(old waiting, old filter, waiting, filter)
+    invariant continues(old filter, filter, outputs)
+
     outputs.append(take_lowest(edit waiting, edit filter))
   }
 
@@ -93,12 +177,26 @@ fn take_those_due(
 }
 
 fn give_up_on_all(edit waiting: Waiting, edit filter: Filter) -> List<Output> {
+  proved require are_ahead(waiting, filter, 1)
+  claim have_moved(old waiting, old filter, waiting, filter)
+  claim continues(old filter, filter, result) and waiting.count() == 0
+
   var outputs = List<Output>()
-  while waiting.count() > 0 { outputs.append(take_lowest(edit waiting, edit filter)) }
+  while waiting.count() > 0 {
+    invariant have_moved(old waiting, old filter, waiting, filter)
+    invariant continues(old filter, filter, outputs)
+
+    outputs.append(take_lowest(edit waiting, edit filter))
+  }
+
   outputs
 }
 
 fn take_lowest(edit waiting: Waiting, edit filter: Filter) -> List<Output> {
+  proved require are_ahead(waiting, filter, 1)
+  claim have_moved(old waiting, old filter, waiting, filter)
+  claim continues(old filter, filter, result)
+
   message = waiting.pop() else return []
   filter.accept(message)
 }
