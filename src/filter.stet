@@ -49,6 +49,10 @@ pub fn Filter.is_stale(self) -> Bool { @replica is none }
 pub fn Filter.is_inside_event(self) -> Bool { @assembler.is_inside_event() }
 pub fn Filter.held_trade_count(self) -> Size { @publisher.held_trades.size }
 
+pub spec fn Filter.is_same_but_for_count(self, other: Filter) -> Bool {
+  identical(self, Filter { ..other, repeat_count: @repeat_count })
+}
+
 // Slices are cut at multiples of their length, on the feed's own clock.
 spec fn is_in_slice_of(slice: Duration, first: Stamp, second: Stamp) -> Bool {
   if slice <= 0s { return false }

@@ -2,7 +2,7 @@
 import ./events
 import ./feed { Message }
 import ./filter { Filter }
-import ./market { Unsigned }
+import ./market { Stamp, Unsigned }
 import ./output { Output }
 import ./waiting { Waiting }
 
@@ -21,6 +21,13 @@ pub type Sequencer {
   // A message only waits while an earlier number is missing, and never past the limit on how many.
   claim are_ahead(@waiting, @filter, 2)
   claim @waiting.count() <= if @limits.wait == 0s { 0 } else { @limits.max_waiting }
+
+  // While a number is awaited, no price or trade comes from beyond it.
+  claim every early: Message {
+    every stamp: Stamp {
+      if @waiting.has(early) and @filter.publisher.has_used(stamp) { early.stamp.is_beyond(stamp) }
+    }
+  }
 
 spec fn taken(filter: Filter) -> [Message] { filter.assembler.received }
 
@@ -45,6 +52,7 @@ spec fn continues(before: Filter, after: Filter, outputs: [Output]) -> Bool {
 // Messages have only moved from waiting to being taken, lowest first.
 spec fn have_moved(waited: Waiting, before: Filter, waiting: Waiting, after: Filter) -> Bool {
   after.repeat_count == before.repeat_count
+    and (taken(after).size > taken(before).size or identical(after, before))
     and are_ahead(waiting, after, 1)
     and taken(after).size + waiting.count() == taken(before).size + waited.count()
     and every message: Message {
@@ -61,6 +69,24 @@ spec fn is_kept(waiting: Waiting, filter: Filter, message: Message) -> Bool {
 
 spec fn Limits.is_overdue(self, message: Message, now: Int) -> Bool {
   message.stamp.time + @wait.micros() * 1000 <= now
+}
+
+// Each message taken from `start` on was the very next, unless a limit had been passed. Until it
+// was taken, all the later ones were waiting with it.
+spec fn Limits.were_honored(self, waiting: Waiting, filter: Filter, start: Int, now: Int) -> Bool {
+  every at, message in taken(filter) {
+    if at >= max(start, 1) and not events.follows(taken(filter)[at - 1], message) {
+      taken(filter).size - at + waiting.count() > @max_waiting or any early: Message {
+        is_kept(waiting, filter, early)
+          and not message.stamp.is_beyond(early.stamp)
+          and @is_overdue(early, now)
+      }
+    }
+  }
+}
+
+spec fn has_ambiguous(outputs: [Output]) -> Bool {
+  any output in outputs { output is :stale(_, :ambiguous) }
 }
 
 pub fn Sequencer.new(take filter: Filter, limits: Limits) -> Sequencer {
@@ -91,9 +117,14 @@ pub fn Sequencer.accept(edit self, message: Message) -> List<Output> {
   spec is_copy = original?.stamp.session == message.stamp.session
   spec is_old = events.is_old(taken(old @filter), message)
   spec is_ignored = is_old or is_copy
+  spec is_ambiguous = (is_copy and original != message)
+    or (is_old and events.could_be_new(taken(old @filter), message))
+  spec previous = old @filter.assembler.previous
+  spec opens_session = not is_old and previous?.stamp.session != message.stamp.session
 
   claim @limits == old @limits and continues(old @filter, @filter, result)
   claim @filter.repeat_count == old @filter.repeat_count + if is_ignored { 1 } else { 0 }
+  claim never uses Filter.finish
 
   // Each message that isn't ignored is taken or waits, and no other does.
   claim every other: Message {
@@ -105,6 +136,41 @@ pub fn Sequencer.accept(edit self, message: Message) -> List<Output> {
   claim every early: Message {
     if @waiting.has(early) and not is_ignored { not @limits.is_overdue(early, message.stamp.time) }
   }
+
+  // A restart or an ambiguous message ends every wait, and comes after those that waited.
+  claim if opens_session { @waiting.count() == 0 and taken(@filter).last() == message }
+  claim if is_ambiguous {
+    @waiting.count() == 0 and result.last() == :stale(message.stamp, :ambiguous)
+  } else {
+    not has_ambiguous(result)
+  }
+
+  // Any other ignored message is only counted, and otherwise only a limit ends a wait.
+  claim if is_ignored and not is_ambiguous {
+    result.is_empty() and identical(@waiting, waited) and @filter.is_same_but_for_count(old @filter)
+  }
+
+  claim if not is_ignored and not opens_session {
+    @limits.were_honored(@waiting, @filter, taken(old @filter).size, message.stamp.time)
+  }
+
+  // A message does nothing by waiting.
+  claim if not is_ignored and taken(@filter).size == taken(old @filter).size {
+    result.is_empty() and identical(@filter, old @filter)
+  }
+
+  // An exact copy never makes the view stale, unless the clock has gone back since its original.
+  claim if waited.has(message)
+      or (taken(old @filter).has(message)
+        and previous is some(last)
+        and message.stamp.time <= last.stamp.time) {
+    is_ignored and result.is_empty()
+  }
+
+  spec is_late = not is_ignored
+    and any early: Message { waited.has(early) and early.stamp.is_beyond(message.stamp) }
+
+  claim @late_count == old @late_count + if is_late { 1 } else { 0 }
 
   if @limits.wait == 0s { return @filter.accept(message) }
 
@@ -136,6 +202,10 @@ pub fn Sequencer.finish(edit self) -> List<Output> {
     taken(@filter).has(message) == is_kept(old @waiting, old @filter, message)
   }
 
+  // The last slice is published, once every message has been taken.
+  claim Filter.finish called
+  claim before Filter.accept(_, _) { not Filter.finish called }
+
   outputs = give_up_on_all(edit @waiting, edit @filter)
   outputs + @filter.finish()
 }
@@ -158,7 +228,8 @@ fn take_those_due(
 ) -> List<Output> {
   proved require are_ahead(waiting, filter, 1)
   claim have_moved(old waiting, old filter, waiting, filter)
-  claim continues(old filter, filter, result)
+  claim continues(old filter, filter, result) and not has_ambiguous(result)
+  claim limits.were_honored(waiting, filter, taken(old filter).size, now)
   claim are_ahead(waiting, filter, 2) and waiting.count() <= limits.max_waiting
   claim every early: Message {
     if waiting.has(early) { not limits.is_overdue(early, now) }
@@ -167,8 +238,9 @@ fn take_those_due(
   var outputs = List<Output>()
   while waiting.lowest_number() is some(lowest)
       and (is_next(filter, lowest) or limits.are_exceeded(waiting, now)) {
+    invariant limits.were_honored(waiting, filter, taken(old filter).size, now)
     invariant have_moved(old waiting, old filter, waiting, filter)
-    invariant continues(old filter, filter, outputs)
+    invariant continues(old filter, filter, outputs) and not has_ambiguous(outputs)
 
     outputs.append(take_lowest(edit waiting, edit filter))
   }
@@ -179,12 +251,12 @@ fn take_those_due(
 fn give_up_on_all(edit waiting: Waiting, edit filter: Filter) -> List<Output> {
   proved require are_ahead(waiting, filter, 1)
   claim have_moved(old waiting, old filter, waiting, filter)
-  claim continues(old filter, filter, result) and waiting.count() == 0
+  claim continues(old filter, filter, result) and not has_ambiguous(result) and waiting.count() == 0
 
   var outputs = List<Output>()
   while waiting.count() > 0 {
     invariant have_moved(old waiting, old filter, waiting, filter)
-    invariant continues(old filter, filter, outputs)
+    invariant continues(old filter, filter, outputs) and not has_ambiguous(outputs)
 
     outputs.append(take_lowest(edit waiting, edit filter))
   }
@@ -195,7 +267,7 @@ fn give_up_on_all(edit waiting: Waiting, edit filter: Filter) -> List<Output> {
 fn take_lowest(edit waiting: Waiting, edit filter: Filter) -> List<Output> {
   proved require are_ahead(waiting, filter, 1)
   claim have_moved(old waiting, old filter, waiting, filter)
-  claim continues(old filter, filter, result)
+  claim continues(old filter, filter, result) and not has_ambiguous(result)
 
   message = waiting.pop() else return []
   filter.accept(message)
