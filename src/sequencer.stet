@@ -254,12 +254,7 @@ fn give_up_on_all(edit waiting: Waiting, edit filter: Filter) -> List<Output> {
   claim continues(old filter, filter, result) and not has_ambiguous(result) and waiting.count() == 0
 
   var outputs = List<Output>()
-  while waiting.count() > 0 {
-    invariant have_moved(old waiting, old filter, waiting, filter)
-    invariant continues(old filter, filter, outputs) and not has_ambiguous(outputs)
-
-    outputs.append(take_lowest(edit waiting, edit filter))
-  }
+  while waiting.count() > 0 { outputs.append(take_lowest(edit waiting, edit filter)) }
 
   outputs
 }

@@ -33,7 +33,6 @@ pub fn Waiting.count(self) -> Int {
     every message: Message { not @has(message) }
   }
 
-  proof @by_number.size_counts_entries()
   @by_number.size
 }
 
@@ -52,7 +51,6 @@ pub fn Waiting.lowest_number(self) -> Unsigned? {
     if @has(message) { result is some(lowest) and lowest <= message.stamp.sequence }
   }
 
-  proof @by_number.size_counts_entries()
   @by_number.first()?.value.stamp.sequence
 }
 
@@ -65,17 +63,12 @@ pub fn Waiting.earliest_time(self) -> Int? {
     if @has(message) { result is some(time) and time <= message.stamp.time }
   }
 
-  prove if @by_time.first() is some(entry) {
-    @by_number.get(entry.key.1) is some(message) and @has(message)
-  }
-
   @by_time.first()?.key.0
 }
 
 pub fn Waiting.has_number_above(self, sequence: Int) -> Bool {
   claim result == any message: Message { @has(message) and message.stamp.sequence > sequence }
 
-  prove if @by_number.last() is some(entry) { @has(entry.value) }
   @by_number.last() is some(highest) and highest.key > sequence
 }
 
