@@ -26,7 +26,8 @@ None.
 ## Other rules
 - A message that comes after it was given up on never mends its gap. Its trade is dropped, and its
   snapshot isn't fresh.
-- A wait is measured against each arriving message's own time, and not the latest time seen.
+- A wait is measured against each arriving message's own time, and not the latest time seen. So one
+  wild time can end a wait early, and a clock that goes back makes it longer.
 - A message counts as put back in order when it arrives, even if it's later taken as a `gap`.
 - `--max-waiting` is checked even with no wait, and then has no effect.
 - An ignored message doesn't close a slice, and is never the last message, the last snapshot or the

@@ -27,8 +27,11 @@ With no file it reads standard input, and answers as the feed arrives.
 
 - `--depth N` is the number of levels on each side, 5 by default.
 - `--slice DURATION` is how much feed time is combined into one publication, `100ms` by default. A
-  slice is published when a message from another slice arrives, or the input ends. With `0s`, each
+  slice is published when a message from another slice is taken, or the input ends. With `0s`, each
   event is published as it ends.
+- `--wait DURATION` is how much feed time to wait for a missing number. With the default, `0s`, a
+  gap is announced at once.
+- `--max-waiting N` is how many messages may wait: at least 1, and 100000 by default.
 
 ## Input
 
@@ -60,7 +63,8 @@ exact, with up to 9 decimal places, and lies within about 9.2 billion either sid
 Only the session and the number decide whether a message is taken. Its time never does.
 
 - A message of a higher session than the last one taken is a `restart`. Nothing else is.
-- Within a session, the next number is taken, and any higher one is taken and is a `gap`.
+- Within a session, the next number is taken, and any higher one is taken and is a `gap`. With
+  `--wait`, it waits first, as below.
 - Every other message is ignored: it's counted, and never used.
 
 An ignored message makes the view stale, as `ambiguous`, in just three cases:
@@ -78,6 +82,57 @@ reason, if it has one.
 never followed, and may go unseen. Its messages are ignored until their numbers pass the last one
 taken. If none of them was `ambiguous`, the later ones may then be applied to the old book, and
 wrong levels published.
+
+## Waiting for late messages
+
+With a `--wait` above `0s`, a message that would be a `gap` waits instead, and does nothing until
+it's taken. Whenever a message is taken, so are the waiting ones that follow on from it. All the
+other rules apply to messages in the order that they're taken.
+
+To give up is to take the lowest-numbered waiting message, as a `gap`. The numbers that it skips are
+ignored if they come later. The tool gives up:
+
+- After a message has been taken or set waiting, for as long as more than `--max-waiting` messages
+  wait, or any waiting message's time is `--wait` or more before that one's.
+- Until nothing waits, before a `restart` or an `ambiguous`, and when the input ends or fails.
+
+A message with a waiting one's session and number is ignored, and is `ambiguous` just if it differs
+from that one. Other ignored messages are judged on arrival, against taken messages alone. Neither
+an unreadable line nor an ignored message that isn't `ambiguous` ends a wait.
+
+### Merged A and B lines
+
+Merge the exchange's two lines into one stream, a whole line of text at a time, in the order that
+messages arrive. Leave the copies in, and give both the exchange's own time, since copies that
+differ can be `ambiguous`. Choose a wait longer than the slower line's lag, and a `--max-waiting`
+above the number of messages that can come in that time. If B runs 2 ms behind:
+
+    tmp/toplevels examples/merged.txt --wait 5ms
+
+Line A has lost message 3, and B supplies it:
+
+    live
+    trade 4 1500000 100 4
+    bid 100 6
+    ask 100.5 20
+    publish 4 1500000
+
+Standard error ends with:
+
+    toplevels: messages ignored as repeated or late: 3
+    toplevels: late messages put back in order: 1
+
+The last line counts the messages that weren't ignored, and arrived while a higher number of their
+session was waiting. It's left out if there were none. If a longer wait raises it on a recorded day,
+the shorter one was giving up on messages that did come.
+
+### Limits
+
+- **On a silent feed no wait ends.** Only the feed's own clock counts, so the view stays as it was
+  last published, with no `stale` line, until more messages come. Heartbeats keep that clock moving.
+- **A message that's overtaken at the start of a session isn't recovered.** The feed's first message
+  and a `restart` never wait, so any lower number that comes after one is ignored. So is the rest of
+  the old session.
 
 ## Output
 
@@ -105,7 +160,8 @@ reader closes the pipe, it's 141.
 
 ## What's proved
 
-These hold of what the filter returns, for every sequence of messages:
+These hold of what the filter returns, for every sequence of messages. With `--wait`, it gets each
+message only when that's taken or ignored.
 
 - At each publication, replaying the changes gives exactly the best levels of the live orders, and
   their totals, as of the message that it names.
@@ -123,18 +179,31 @@ These hold of what the filter returns, for every sequence of messages:
   `--slice 0s`, that's at the end of each event. Nothing is published at any other time.
 - A publication says `live` just when it ends a stale spell, and otherwise has a trade or a change.
   No level is in it twice, out of order, or with the total that the reader already has.
-- A gap or a higher session is announced at the first message that shows it, whatever its time. So
-  is each start without a snapshot, snapshot that cuts into an event, event that contradicts a known
-  book, and ignored message that the rules above call `ambiguous`. The view goes stale for nothing
-  else, and the reason given is the right one.
+- A gap or a higher session is announced at the first message taken that shows it, whatever its
+  time. So is each start without a snapshot, snapshot that cuts into an event, event that
+  contradicts a known book, and ignored message that the rules above call `ambiguous`. The view goes
+  stale for nothing else, and the reason given is the right one.
 - No price is then published until a whole snapshot arrives. One that doesn't contradict itself
   always brings the book back.
 - A message is ignored just when the rules above say, and is then counted and never used. Messages
   are taken in order of session and number, so none is taken twice.
 
-Of the command itself, it's proved that the filter gets the depth, the slice and the messages that
-were parsed, and that all it returns is handed on to be written, unless a write fails. No index or
-sum in the program's own code can fail, short of a count or a level's total overflowing.
+These hold of the sequencer, which does the waiting and feeds the filter, after each message:
+
+- Every message that isn't ignored has been taken, once, or is waiting. None waits after a
+  `restart`, an `ambiguous` or the end of the input, or with `--wait 0s`.
+- A message waits only while a lower number is missing, and never past either limit. Nothing is
+  given up on unless the rules above say so.
+- No price or trade has come from beyond the last message taken, and so none from beyond a number
+  that's awaited.
+- A message changes no output by waiting. Nor does an exact copy of a waiting message, or of a taken
+  one whose time is no later than the last one's.
+- Late messages are counted as above, and all of the filter's output is passed on, in order.
+
+Of the command itself, it's proved that the filter gets the depth and the slice, that the sequencer
+gets the two limits and the messages that were parsed, and that all it returns is handed on to be
+written, unless a write fails. No index or sum in the program's own code can fail, short of a count
+or a level's total overflowing.
 
 The proofs know a session only by the name that the feed gives it. They say nothing of a restart
 that doesn't raise the session.
@@ -144,12 +213,15 @@ that doesn't raise the session.
 - Reading and writing the lines, reading the options, the exit codes and the warnings.
 - That the command hands each message and each output on just once, and in order.
 - That the rules for repeats and restarts recover what the exchange really did.
+- That a reordered feed with exact copies prints just what the orderly one does, if each session's
+  messages come together, its first one first, times never fall and nothing is given up on.
 
-One test runs the whole command on a made-up exchange, and compares every publication and `stale`
-line with that exchange's own book, trades and faults. It loses, repeats, delays, alters and damages
-messages, restarts with any number and clock, contradicts its book and cuts into events with a
-snapshot. Other tests know none of the rules for ignoring a message. They scramble several sessions,
-and check that each publication is true and that no trade comes twice.
+Two tests run the whole command on a made-up exchange, with and without a wait, and compare every
+publication and `stale` line with that exchange's own book, trades and faults. It loses, repeats,
+delays, alters and damages messages, restarts with any number and clock, contradicts its book and
+cuts into events with a snapshot. Other tests know none of the rules for ignoring a message. They
+scramble several sessions, and check that each publication is true and that no trade comes twice.
 
 test/large.py checks the final levels and the number of trades on large, lossless feeds. With 10
-million messages, the default options handled about 2 million a second.
+million messages, the default options handled about 2 million a second. test/waiting.py has a
+million messages wait, in rising, falling and shuffled order. The slowest took about 2 seconds.

@@ -262,6 +262,13 @@ fn expect_run(arguments: Str, input: Str, output: [Str], ignored: Int, late: Int
   })
 }
 
+const merged_feed: [u8] = embed "../examples/merged.txt"
+
+test "the example of merged lines in README.md" with scenarios {
+  output = ["live", "trade 4 1500000 100 4", "bid 100 6", "ask 100.5 20", "publish 4 1500000"]
+  expect_run("--wait 5ms", merged_feed.utf8_lossy(), output, ignored: 3, late: 1)
+}
+
 test "with a wait, late messages are put back in order" with scenarios {
   input = """
     1 10 snapshot more
