@@ -1,7 +1,10 @@
 # Notes
 
 ## Open questions
-None.
+- Should `--prompt-trades` send a trade before its event has ended, or while the view is stale? Its
+  ticket says "as soon as it's taken", but that would break rules 2 and 4, which it doesn't loosen.
+  It would also send trades that are dropped without the flag, when a gap cuts their event. So for
+  now those rules win, and such a trade is published as soon as they allow.
 
 ## Rules that must always hold
 1. If I replay the output, then at each publication I have exactly the true best levels and
@@ -10,7 +13,8 @@ None.
 3. I get every trade of every whole event, once, on its own line and in order.
 4. Once a missing message is given up on, I'm told that the view is stale, and I get no price until
    a fresh snapshot has arrived in full.
-5. I'm sent only what changed, and the changes within a time slice come combined.
+5. I'm sent only what changed, and the changes within a time slice come combined. With
+   `--prompt-trades`, a trade splits its slice.
 6. If my feed raises its session at each restart, then whatever its clock does, no publication mixes
    two sessions' orders and no message is used twice.
 7. I'm told of a new session at the first message that shows it, and of a gap when it's given up on.
@@ -22,8 +26,13 @@ None.
 10. While a number is awaited, I get no price or trade from beyond it.
 11. No message waits past `--wait` or `--max-waiting`, and each one that waits is taken exactly
     once.
+12. With `--prompt-trades`, no trade is kept back just because its slice hasn't ended.
+13. With `--prompt-trades` or without it, I get the same trades in the same order, and the same
+    `stale` lines.
 
 ## Other rules
+- With `--prompt-trades`, an event's trades come in one publication, which names the event's last
+  message. Trades that were held while the view was stale come as soon as the snapshot ends.
 - A message that comes after it was given up on never mends its gap. Its trade is dropped, and its
   snapshot isn't fresh.
 - A wait is measured against each arriving message's own time, and not the latest time seen. So one
