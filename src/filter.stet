@@ -9,6 +9,7 @@ import ./replica { Replica, is_whole, updates_in }
 
 pub type Filter {
   slice: Duration,
+  prompt_trades: Bool,
   pub readonly assembler: Assembler,
   // This is none while the view is stale, and nothing can be published without it.
   replica: Replica?,
@@ -36,13 +37,21 @@ pub type Filter {
     is_up_to_date(@publisher.sent, current, @publisher.depth) and @publisher.held_trades.is_empty()
   }
 
-// With a slice of 0, each event is published as soon as it ends.
-pub fn Filter.new(depth: Depth, slice: Duration) -> Filter {
+// With a slice of 0, each event is published as soon as it ends. With `prompt_trades`, so is each
+// one that leaves a trade to be sent.
+pub fn Filter.new(depth: Depth, slice: Duration, prompt_trades: Bool = false) -> Filter {
   claim result.is_stale() and result.publisher.depth == depth and result.slice == slice
+  claim result.prompt_trades == prompt_trades
   claim result.assembler.received.is_empty() and result.repeat_count == 0
   claim result.publisher.sent.is_empty() and result.publisher.held_trades.is_empty()
 
-  Filter { slice, assembler: Assembler.new(), replica: none, publisher: Publisher.new(depth) }
+  Filter {
+    slice,
+    prompt_trades,
+    assembler: Assembler.new(),
+    replica: none,
+    publisher: Publisher.new(depth),
+  }
 }
 
 pub fn Filter.is_stale(self) -> Bool { @replica is none }
@@ -80,6 +89,14 @@ spec fn publishes(sent: [Output], replica: Replica?, depth: Int) -> Bool {
     and shows_true_best(sent, current, depth)
 }
 
+// This is a publication with a trade in it, as of a message that ends an event.
+spec fn sends_trades_at(output: Output, message: Message) -> Bool {
+  output is :publication(news)
+    and not news.trades.is_empty()
+    and news.as_of == message.stamp
+    and message.ends_event
+}
+
 spec fn is_snapshot(event: [Message]) -> Bool { event.first()?.body is some(:snapshot) }
 
 // The orders that a whole event has to agree with. There's no telling while the view is stale.
@@ -102,7 +119,7 @@ pub fn Filter.accept(edit self, message: Message) -> List<Output> {
   claim @assembler.received == old @assembler.received + if is_new { [message] } else { [] }
   claim if is_new { @assembler.since_cut == old @assembler.since_cut + [message] }
   claim @repeat_count == old @repeat_count + if is_new { 0 } else { 1 }
-  claim @publisher.depth == depth and @slice == old @slice
+  claim @publisher.depth == depth and @slice == old @slice and @prompt_trades == old @prompt_trades
 
   // Whatever the clock does, the very next message is taken, and none is taken twice.
   claim if old @assembler.previous is some(previous) and events.follows(previous, message) {
@@ -150,12 +167,14 @@ pub fn Filter.accept(edit self, message: Message) -> List<Output> {
   // The output that the publisher's claims speak of is exactly what's returned.
   claim @publisher.sent == old @publisher.sent + result
 
-  // Each publication is exact. It's of the book before this message, and comes first, or with no
-  // slice it may be of the book after it, and come last.
+  // Each publication is exact. It's of the book before this message, and comes first. With no
+  // slice, or to send a trade promptly, it may be of the book after it, and come last.
   claim every at, output in result {
     if output is :publication(_) {
       (at == 0 and publishes(old @publisher.sent + [output], old @replica, depth))
-        or (at == result.size - 1 and @slice == 0s and publishes(@publisher.sent, @replica, depth))
+        or (at == result.size - 1
+          and (@slice == 0s or (@prompt_trades and sends_trades_at(output, message)))
+          and publishes(@publisher.sent, @replica, depth))
     }
   }
 
@@ -246,10 +265,12 @@ pub fn Filter.accept(edit self, message: Message) -> List<Output> {
     }
   }
 
-  // Within a slice nothing is published, unless the view goes stale.
+  // Within a slice nothing is published, unless the view goes stale or a trade is sent promptly.
   claim if old @assembler.previous is some(previous)
       and is_in_slice_of(@slice, previous.stamp, message.stamp) {
-    result.is_empty() or result.last() is some(:stale(_, _))
+    is_prompt = @prompt_trades and result.last() is some(last) and sends_trades_at(last, message)
+    rest = if is_prompt { result[..result.size - 1] } else { result }
+    rest.is_empty() or rest.last() is some(:stale(_, _))
   }
 
   if @assembler.is_repeat(message) {
@@ -275,7 +296,10 @@ pub fn Filter.accept(edit self, message: Message) -> List<Output> {
 
   // Trades don't depend on the book, so they're kept even while it's stale.
   @publisher.hold_trades(event)
-  if @slice == 0s { publish(edit @publisher, @replica, edit outputs) }
+  if @slice == 0s or (@prompt_trades and not @publisher.held_trades.is_empty()) {
+    publish(edit @publisher, @replica, edit outputs)
+  }
+
   outputs
 }
 
@@ -286,7 +310,7 @@ pub fn Filter.ignore(edit self, stamp: Stamp, is_ambiguous: Bool) -> List<Output
   spec depth = old @publisher.depth
 
   claim @repeat_count == old @repeat_count + 1 and @assembler.received == old @assembler.received
-  claim @publisher.depth == depth and @slice == old @slice
+  claim @publisher.depth == depth and @slice == old @slice and @prompt_trades == old @prompt_trades
   claim @publisher.sent == old @publisher.sent + result
   claim trades_sent(result) + @publisher.held_trades == old @publisher.held_trades
   claim if is_ambiguous {

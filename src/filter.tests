@@ -1,14 +1,19 @@
 import ./helpers { message, text_of }
 
 // Returns what each line brings out, and then what the end of the input does.
-fn replies(slice: Duration, lines: [Str]) -> List<Text> {
-  var filter = Filter.new(2, slice)
+fn replies(slice: Duration, lines: [Str], prompt_trades: Bool) -> List<Text> {
+  var filter = Filter.new(2, slice, prompt_trades)
   lines.map(line => text_of(filter.accept(message(line)))) + [text_of(filter.finish())]
 }
 
 // Each step has a line of input, and what it should bring out.
-fn expect_steps(slice: Duration, steps: [(Str, Str)], at_end: Str = "") {
-  expect replies(slice, steps.map(step => step.0))
+fn expect_steps(
+  slice: Duration,
+  steps: [(Str, Str)],
+  at_end: Str = "",
+  prompt_trades: Bool = false,
+) {
+  expect replies(slice, steps.map(step => step.0), prompt_trades)
     == steps.map(step => Text(step.1)) + [Text(at_end)]
 }
 
@@ -350,4 +355,60 @@ test "a message that's ignored is counted, and is ambiguous just if the caller s
   expect text_of(filter.ignore(Stamp { sequence: 0, time: 9 }, true))
     == "live; publish 1 10; stale 0 9 ambiguous"
   expect filter.repeat_count == 2
+}
+
+test "a prompt trade comes after the slice that it closes, and splits its own" {
+  steps = [
+    ("1 0 snapshot more", ""),
+    ("2 0 add 1 buy 10 5 end", ""),
+    ("3 1500 trade 9 1 end", "live; bid 10 5; publish 2 0; trade 3 1500 9 1; publish 3 1500"),
+    ("4 1600 add 2 sell 11 1 end", ""),
+    ("5 1700 fill 1 10 1 end", "trade 5 1700 10 1; bid 10 4; ask 11 1; publish 5 1700"),
+    ("6 1800 amend 1 10 9 end", ""),
+    ("7 1999 amend 1 10 5 end", ""),
+    ("8 2000 heartbeat end", "bid 10 5; publish 7 1999"),
+  ]
+  expect_steps(1us, steps, prompt_trades: true)
+}
+
+test "a prompt trade waits for the end of its event" {
+  steps = [
+    ("1 0 snapshot more", ""),
+    ("2 0 add 1 buy 10 5 end", ""),
+    ("3 998 fill 1 10 5 more", ""),
+    ("4 1000 trade 10 1 more", "live; bid 10 5; publish 2 0"),
+    ("5 1001 heartbeat end", "trade 3 998 10 5; trade 4 1000 10 1; bid 10 0; publish 5 1001"),
+  ]
+  expect_steps(1us, steps, prompt_trades: true)
+}
+
+test "a prompt trade is dropped if its event is cut or never ends" {
+  steps = [
+    ("1 0 snapshot end", ""),
+    ("2 0 trade 10 2 more", ""),
+    ("4 0 trade 10 4 end", "live; publish 1 0; stale 4 0 gap"),
+    ("5 0 snapshot end", ""),
+    ("6 0 trade 10 6 more", ""),
+  ]
+  expect_steps(1s, steps, at_end: "live; publish 5 0", prompt_trades: true)
+}
+
+test "a prompt trade is held while the view is stale, and comes as the snapshot ends" {
+  steps = [
+    ("1 0 snapshot end", ""),
+    ("2 0 fill 1 10 2 end", "live; publish 1 0; stale 2 0 unknown_order"),
+    ("3 0 trade 10 3 end", ""),
+    ("4 0 snapshot more", ""),
+    ("5 0 add 1 buy 10 5 end", "live; trade 2 0 10 2; trade 3 0 10 3; bid 10 5; publish 5 0"),
+  ]
+  expect_steps(1s, steps, prompt_trades: true)
+}
+
+test "a snapshot that shows a restart brings out the held trades promptly too" {
+  steps = [
+    ("1 0 heartbeat end", "stale 1 0 no_snapshot"),
+    ("2 0 trade 10 2 end", ""),
+    ("1:1 0 snapshot end", "stale 1:1 0 restart; live; trade 2 0 10 2; publish 1:1 0"),
+  ]
+  expect_steps(1s, steps, prompt_trades: true)
 }
