@@ -1,4 +1,5 @@
-// toplevels [FILE] [--depth N] [--slice DURATION] [--wait DURATION] [--max-waiting N]
+// toplevels [FILE] [--depth N] [--slice DURATION] [--prompt-trades] [--wait DURATION]
+//           [--max-waiting N]
 //
 // Reads an order-by-order feed, and writes the changes to its best price levels as they happen.
 must only panic explicitly
@@ -16,6 +17,7 @@ data Options {
   file: cli.FileOrDash?,            // the feed, or standard input if there's none
   depth: Depth = 5,                 // how many levels to publish on each side
   slice: FeedTime = 100ms,          // combine changes over this much feed time, or none with 0s
+  prompt_trades: Bool,              // publish a trade as soon as its event ends, not its slice
   wait: FeedTime = 0s,              // wait this much feed time for a missing number
   max_waiting: Capacity = 100_000,  // how many messages may wait
 }
@@ -42,7 +44,10 @@ fn send(outputs: [Output], write: fn([u8]) fails io.Error) {
 
 // A line that can't be read is skipped. If it held a message, the next one shows the gap.
 fn run(options: Options, write: fn([u8]) fails io.Error) -> u8 {
-  claim before Filter.new(depth, slice) { depth == options.depth and slice == options.slice }
+  claim before Filter.new(depth, slice, prompt_trades) {
+    depth == options.depth and slice == options.slice and prompt_trades == options.prompt_trades
+  }
+
   claim before Sequencer.new(filter, limits) {
     last Filter.new returned made
       and identical(made, filter)
@@ -62,7 +67,8 @@ fn run(options: Options, write: fn([u8]) fails io.Error) -> u8 {
   }
 
   limits = Limits { wait: options.wait, max_waiting: options.max_waiting }
-  var sequencer = Sequencer.new(Filter.new(options.depth, options.slice), limits)
+  filter = Filter.new(options.depth, options.slice, options.prompt_trades)
+  var sequencer = Sequencer.new(filter, limits)
   var line_number = 0, exit_code: u8 = 0
   io.reader_or_stdin(options.file?.path()).each_line(line => {
     line_number += 1
