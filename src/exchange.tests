@@ -55,6 +55,7 @@ pub fn transcript(
   slice_nanos: Int,
   wait_nanos: Int = 0,
   max_waiting: Int = 100_000,
+  prompt_trades: Bool = false,
 ) -> Transcript {
   var exchange = Exchange { rng: random.new(seed), depth }
   exchange.session = exchange.rng.below(2)
@@ -73,7 +74,7 @@ pub fn transcript(
     }
   }
 
-  var reader = Reader { slice_nanos, wait_nanos, max_waiting }
+  var reader = Reader { slice_nanos, wait_nanos, max_waiting, prompt_trades }
   carry(exchange.sent, edit exchange.rng, edit reader)
   reader.give_up_on_all()
   reader.mark_due()
@@ -284,6 +285,7 @@ type Reader {
   slice_nanos: Int,
   wait_nanos: Int,
   max_waiting: Int,
+  prompt_trades: Bool,
   waiting: List<Sent> = [],
   taken: List<Sent> = [],
   // The place from which it has had every message, and no reason to doubt that.
@@ -359,6 +361,7 @@ fn Reader.take_in(edit self, sent: Sent) {
   @taken.push(sent)
   @transcript.is_inside_event = not sent.ends_event()
   if sent.outcome is some(outcome) { @end_event(sent, outcome) }
+  if @prompt_trades and not @transcript.owed_trades.is_empty() { @mark_due() }
 }
 
 fn Reader.is_ambiguous(self, sent: Sent, last: Sent) -> Bool {

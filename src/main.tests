@@ -693,6 +693,35 @@ test "the output replays to the exchange's own levels and trades, with any wait"
   expect_transcript("--slice {slice}us --wait {wait}us --max-waiting {max_waiting}", expected)
 }
 
+test "the output replays to the exchange's own levels and trades, with prompt trades" (
+  seed: Int,
+  depth: SmallDepth,
+  slice: SliceMicros,
+  wait: WaitMicros,
+) with scenarios {
+  expected = exchange.transcript(seed, depth, slice * 1000, wait * 1000, prompt_trades: true)
+  expect_transcript("--prompt-trades --depth {depth} --slice {slice}us --wait {wait}us", expected)
+}
+
+fn only_trades_and_stale_lines(result: CommandResult) -> CommandResult {
+  kept = result.stdout.lines().filter(line => line.cut(' ').0 is "trade" | "stale")
+  CommandResult { ..result, stdout: kept.join("\n") }
+}
+
+test "--prompt-trades changes no trade, stale line, warning or exit code" (
+  seed: Int,
+  slice: SliceMicros,
+  wait: WaitMicros,
+) with scenarios {
+  input = exchange.transcript(seed, 5, 0).lines.join("\n")
+  with_tool(() => {
+    plain = run_command("--slice {slice}us --wait {wait}us", input: input)
+    prompt = run_command("--slice {slice}us --wait {wait}us --prompt-trades", input: input)
+    expect only_trades_and_stale_lines(prompt) == only_trades_and_stale_lines(plain)
+    if slice == 0 { expect prompt == plain }
+  })
+}
+
 // The lines of one session, which is numbered by the price of all its orders, and whose times come
 // after those of lower prices. The true view after each line goes in `truth`.
 fn numbering(price: Int, edit rng: random.Rng, edit truth: Map<Text, View>) -> List<Text> {
@@ -801,7 +830,7 @@ test "whichever messages arrive, every publication is true and no trade comes tw
     for _ in 0..10 {
       truth = three_sessions(edit rng)
       lines = scrambled(truth.lines, edit rng)
-      for arguments in ["--slice 0s", "--slice 0s --wait 1us --max-waiting 3"] {
+      for arguments in ["--slice 0s", "--slice 0s --wait 1us --max-waiting 3", "--prompt-trades"] {
         trades = published_trades(lines, arguments, truth)
         expect trades == truth.trades.filter(trade => trades.has(trade))
       }
@@ -844,8 +873,10 @@ test "if nothing is given up on, reordering and exact copies change no output" (
     for slice in ["0s", "1us", "1s"] {
       lines = three_sessions(edit rng, can_time_fall: false).lines
       arrived = reordered(lines, edit rng)
-      expect run_command("--slice {slice} --wait 1s", input: arrived.join("\n")).stdout
-        == run_command("--slice {slice}", input: lines.join("\n")).stdout
+      for arguments in ["--slice {slice}", "--slice {slice} --prompt-trades"] {
+        expect run_command("{arguments} --wait 1s", input: arrived.join("\n")).stdout
+          == run_command(arguments, input: lines.join("\n")).stdout
+      }
     }
   })
 }
