@@ -72,12 +72,14 @@ def replay():
 
 for messages in [busy_day, deep_book]:
     totals, trades = write_feed(messages())
-    for depth, length in [(5, "100ms"), (5, "0s"), (SIZE, "1h")]:
-        command = [os.environ["PROGRAM"], "feed", "--depth", str(depth), "--slice", length]
+    for depth, options in [
+        (5, "--slice 100ms"), (5, "--slice 0s"), (SIZE, "--slice 1h"), (5, "--prompt-trades"),
+    ]:
+        command = [os.environ["PROGRAM"], "feed", "--depth", str(depth), *options.split()]
         started = time.monotonic()
         with open("out", "w") as out:
             subprocess.run(command, stdout=out, check=True, timeout=120)
-        print(f"{messages.__name__}, depth {depth}, slice {length}: {time.monotonic() - started:.2f} s")
+        print(f"{messages.__name__}, depth {depth}, {options}: {time.monotonic() - started:.2f} s")
 
         view = {"bid": best(totals["buy"], depth, True), "ask": best(totals["sell"], depth, False)}
         assert replay() == (view, trades), "the replay differs from the true book"
