@@ -37,6 +37,9 @@ pub type Filter {
     is_up_to_date(@publisher.sent, current, @publisher.depth) and @publisher.held_trades.is_empty()
   }
 
+  // With prompt trades, only a stale view keeps back the trades of a whole event.
+  claim if @prompt_trades and @replica is not none { @publisher.held_trades.is_empty() }
+
 // With a slice of 0, each event is published as soon as it ends. With `prompt_trades`, so is each
 // one that leaves a trade to be sent.
 pub fn Filter.new(depth: Depth, slice: Duration, prompt_trades: Bool = false) -> Filter {
@@ -254,10 +257,12 @@ pub fn Filter.accept(edit self, message: Message) -> List<Output> {
   }
 
   // When a slice ends or the view goes stale, the reader first gets every trade that's held and the
-  // true best levels. So a publication comes, unless the reader has all of that already.
+  // true best levels. So a publication comes, ahead of any prompt one, unless the reader has all of
+  // that already.
   claim if old @replica is some(current)
       and (ends_slice or result.any(output => output is :stale(_, _))) {
-    if result.first() is some(:publication(news)) {
+    if result.first() is some(:publication(news))
+        and not (@prompt_trades and sends_trades_at(result[0], message)) {
       publishes(old @publisher.sent + [result[0]], current, depth)
         and news.trades == old @publisher.held_trades
     } else {
@@ -288,11 +293,26 @@ pub fn Filter.accept(edit self, message: Message) -> List<Output> {
     go_stale(edit @publisher, edit @replica, message.stamp, :broken(reason), edit outputs)
   }
 
+  prove every at, output in outputs {
+    if output is :publication(_) {
+      at == 0 and publishes(old @publisher.sent + [output], old @replica, depth)
+    }
+  }
+
   event = @assembler.add(message) else return outputs
   prove every part in event { not part.stamp.is_beyond(message.stamp) }
   apply(edit @replica, event) catch conflict {
     go_stale(edit @publisher, edit @replica, message.stamp, :conflict(conflict), edit outputs)
   }
+
+  // So far, only the book before this message has been published.
+  prove every at, output in outputs {
+    if output is :publication(_) {
+      at == 0 and publishes(old @publisher.sent + [output], old @replica, depth)
+    }
+  }
+
+  prove trades_sent(outputs) + @publisher.held_trades == old @publisher.held_trades
 
   // Trades don't depend on the book, so they're kept even while it's stale.
   @publisher.hold_trades(event)
