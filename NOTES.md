@@ -31,8 +31,6 @@
     `stale` lines.
 
 ## Other rules
-- With `--prompt-trades`, an event's trades come in one publication, which names the event's last
-  message. Trades that were held while the view was stale come as soon as the snapshot ends.
 - A message that comes after it was given up on never mends its gap. Its trade is dropped, and its
   snapshot isn't fresh.
 - A wait is measured against each arriving message's own time, and not the latest time seen. So one

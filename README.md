@@ -29,6 +29,7 @@ With no file it reads standard input, and answers as the feed arrives.
 - `--slice DURATION` is how much feed time is combined into one publication, `100ms` by default. A
   slice is published when a message from another slice is taken, or the input ends. With `0s`, each
   event is published as it ends.
+- `--prompt-trades` publishes each trade without waiting for its slice to end.
 - `--wait DURATION` is how much feed time to wait for a missing number. With the default, `0s`, a
   gap is announced at once.
 - `--max-waiting N` is how many messages may wait: at least 1, and 100000 by default.
@@ -134,6 +135,27 @@ the shorter one was giving up on messages that did come.
   and a `restart` never wait, so any lower number that comes after one is ignored. So is the rest of
   the old session.
 
+## Prompt trades
+
+With `--prompt-trades`, a `fill` or a `trade` brings an ordinary publication as soon as it's taken.
+On a pipe, no further line has to arrive. The publication has the trade and every change to the best
+levels since the last one. If the message also closes a slice, that slice is published first.
+
+Slices are cut at the same times as without the flag. What changes after a trade is combined until
+the next trade or the slice's end, and a slice that ends with nothing new has no further
+publication. The trades, the `stale` lines, standard error and the exit code are the same either
+way. With `--slice 0s`, the flag changes nothing.
+
+Three things still delay a trade:
+
+- **Its event hasn't ended.** Half an event is never published, so a trade marked `more` comes with
+  the event's last message, and `publish` names that one.
+- **The view is stale,** or the trade's own event makes it so. The trade is held, and comes as soon
+  as a snapshot has brought the book back.
+- **It's waiting for a missing number,** with `--wait`. It comes when it's taken.
+
+Each publication compares all the best levels, so with a huge `--depth` each trade takes longer.
+
 ## Output
 
 The view starts out stale and empty. Apply the lines in order, and use the view at each `publish`.
@@ -176,7 +198,10 @@ message only when that's taken or ignored.
   and every event that ends is whole, whatever the clock does.
 - When a slice ends, the input ends or the view is about to go stale, a book that isn't stale is
   published with all the trades that are held, unless the reader has all of that already. With
-  `--slice 0s`, that's at the end of each event. Nothing is published at any other time.
+  `--slice 0s`, that's at the end of each event.
+- With `--prompt-trades`, no trade of a whole event is held unless the view is stale. Each
+  publication that the flag adds has a trade, and names the message just taken, which ends an event.
+  Nothing is published but at these times and those above.
 - A publication says `live` just when it ends a stale spell, and otherwise has a trade or a change.
   No level is in it twice, out of order, or with the total that the reader already has.
 - A gap or a higher session is announced at the first message taken that shows it, whatever its
@@ -200,10 +225,10 @@ These hold of the sequencer, which does the waiting and feeds the filter, after 
   one whose time is no later than the last one's.
 - Late messages are counted as above, and all of the filter's output is passed on, in order.
 
-Of the command itself, it's proved that the filter gets the depth and the slice, that the sequencer
-gets the two limits and the messages that were parsed, and that all it returns is handed on to be
-written, unless a write fails. No index or sum in the program's own code can fail, short of a count
-or a level's total overflowing.
+Of the command itself, it's proved that the filter gets the depth, the slice and `--prompt-trades`,
+that the sequencer gets the two limits and the messages that were parsed, and that all it returns is
+handed on to be written, unless a write fails. No index or sum in the program's own code can fail,
+short of a count or a level's total overflowing.
 
 The proofs know a session only by the name that the feed gives it. They say nothing of a restart
 that doesn't raise the session.
@@ -215,12 +240,15 @@ that doesn't raise the session.
 - That the rules for repeats and restarts recover what the exchange really did.
 - That a reordered feed with exact copies prints just what the orderly one does, if each session's
   messages come together, its first one first, times never fall and nothing is given up on.
+- That runs with and without `--prompt-trades` give the same trades and `stale` lines, in the same
+  order, and that a prompt trade gets through a pipe while the input is silent.
 
-Two tests run the whole command on a made-up exchange, with and without a wait, and compare every
-publication and `stale` line with that exchange's own book, trades and faults. It loses, repeats,
-delays, alters and damages messages, restarts with any number and clock, contradicts its book and
-cuts into events with a snapshot. Other tests know none of the rules for ignoring a message. They
-scramble several sessions, and check that each publication is true and that no trade comes twice.
+Three tests run the whole command on a made-up exchange, with and without a wait and prompt trades,
+and compare every publication and `stale` line with that exchange's own book, trades and faults. It
+loses, repeats, delays, alters and damages messages, restarts with any number and clock, contradicts
+its book and cuts into events with a snapshot. Other tests know none of the rules for ignoring a
+message. They scramble several sessions, and check that each publication is true and that no trade
+comes twice.
 
 test/large.py checks the final levels and the number of trades on large, lossless feeds. With 10
 million messages, the default options handled about 2 million a second. test/waiting.py has a
