@@ -182,56 +182,71 @@ reader closes the pipe, it's 141.
 
 ## What's proved
 
-These hold of what the filter returns, for every sequence of messages. With `--wait`, it gets each
-message only when that's taken or ignored.
+These rules hold for every sequence of messages. With `--wait`, they apply in the order that
+messages are taken. The proofs leave out two things:
+
+- **When output reaches you.** They say what's published at each message, and not how soon it's
+  written.
+- **A restart that doesn't raise the session.** They know a session only by the number that the feed
+  gives it.
+
+### Levels
 
 - At each publication, replaying the changes gives exactly the best levels of the live orders, and
   their totals, as of the message that it names.
 - Those orders come from the latest whole snapshot and all the messages after it, in one session and
   with no number missing, up to the end of an event. So neither half an event nor a mix of two
   sessions' orders is ever published. Each message changes its order as the table of input says.
-- Each trade of a whole event is published or still held, once, unmerged and in order, with its own
-  message's number, time, price and quantity, and no other trade is. At the start of the feed, and
-  after a `gap`, a `restart` or an `ambiguous`, the first event counts as whole only if it's a
-  snapshot. An event that one of those interrupts isn't whole.
-- If the feed is complete and in order, and each session opens on a snapshot, no message is ignored,
-  and every event that ends is whole, whatever the clock does.
-- When a slice ends, the input ends or the view is about to go stale, a book that isn't stale is
-  published with all the trades that are held, unless the reader has all of that already. With
-  `--slice 0s`, that's at the end of each event.
-- With `--prompt-trades`, no trade of a whole event is held unless the view is stale. Each
-  publication that the flag adds has a trade, and names the message just taken, which ends an event.
-  Nothing is published but at these times and those above.
-- A publication says `live` just when it ends a stale spell, and otherwise has a trade or a change.
-  No level is in it twice, out of order, or with the total that the reader already has.
-- A gap or a higher session is announced at the first message taken that shows it, whatever its
-  time. So is each start without a snapshot, snapshot that cuts into an event, event that
-  contradicts a known book, and ignored message that the rules above call `ambiguous`. The view goes
-  stale for nothing else, and the reason given is the right one.
-- No price is then published until a whole snapshot arrives. One that doesn't contradict itself
-  always brings the book back.
-- A message is ignored just when the rules above say, and is then counted and never used. Messages
-  are taken in order of session and number, so none is taken twice.
+- No publication has a level twice, out of order, or with the total that you already have.
 
-These hold of the sequencer, which does the waiting and feeds the filter, after each message:
+### Trades
+
+- Each trade of a whole event is published or still held, once, unmerged and in order. It has its
+  own message's number, time, price and quantity.
+- The trades of any other event are never published. An event isn't whole if a `gap`, a `restart`,
+  an `ambiguous` or a snapshot interrupts it. Nor is the first event of the feed, or the first after
+  a `gap`, a `restart` or an `ambiguous`, unless it's a snapshot.
+- If the feed is complete and in order, and each session opens on a snapshot, no message is ignored,
+  and every event that reaches its `end` is whole, whatever the clock does.
+
+### When it publishes
+
+- When a slice ends, the input ends or the view is about to go stale, the changes and all held
+  trades are published, unless the view is stale already or nothing is new. With `--slice 0s`, each
+  event is a slice.
+- With `--prompt-trades`, held trades are also published at the end of each event, as of its last
+  message, unless the view is stale.
+- Nothing is published at any other time.
+- A publication says `live` just when it ends a stale spell, and otherwise has a trade or a change.
+
+### Going stale
+
+- A gap or a higher session is announced at the first message taken that shows it, whatever its
+  time. Each of the other reasons under Output is announced too. The view goes stale for nothing
+  else, and the reason given is the right one.
+- No price is then published until a whole snapshot has been taken. One that doesn't contradict
+  itself always brings the book back.
+- A message is ignored just when the rules above say, and is then counted and never used, even if
+  it's a snapshot. Messages are taken in order of session and number, so none is taken twice.
+
+### Waiting
 
 - Every message that isn't ignored has been taken, once, or is waiting. None waits after a
   `restart`, an `ambiguous` or the end of the input, or with `--wait 0s`.
-- A message waits only while a lower number is missing, and never past either limit. Nothing is
-  given up on unless the rules above say so.
-- No price or trade has come from beyond the last message taken, and so none from beyond a number
-  that's awaited.
-- A message changes no output by waiting. Nor does an exact copy of a waiting message, or of a taken
-  one whose time is no later than the last one's.
-- Late messages are counted as above, and all of the filter's output is passed on, in order.
+- A message waits only while a lower number is missing, and no more than `--max-waiting` do.
+- A message stops waiting once another arrives that isn't ignored, and whose time is `--wait` or
+  more after its own. Nothing is given up on unless the rules above say so.
+- No price or trade is published from beyond a number that's awaited.
+- Nothing is output when a message only starts to wait, or for an exact copy of a waiting one. The
+  same goes for an exact copy of a taken message, if its time is no later than the last one taken.
+- Messages that were put back in order are counted as above.
 
-Of the command itself, it's proved that the filter gets the depth, the slice and `--prompt-trades`,
-that the sequencer gets the two limits and the messages that were parsed, and that all it returns is
-handed on to be written, unless a write fails. No index or sum in the program's own code can fail,
-short of a count or a level's total overflowing.
+### The command
 
-The proofs know a session only by the name that the feed gives it. They say nothing of a restart
-that doesn't raise the session.
+- The options and messages are used just as they were read. Every publication and `stale` notice is
+  passed to the code that prints it, unless a write fails.
+- No index or sum in the program's own code can fail, short of a count or a level's total
+  overflowing.
 
 ## What's only tested
 
