@@ -66,3 +66,60 @@ I ran each of these. ` / ` separates lines.
 - A file reached by a link, and one cut short, replaced or added to while in use. A slow reader, a
   full disk and closed streams.
 - A million orders, held trades or shuffled waiting messages. Each run took under 2 s.
+
+## 2027-01-07, of 85026bc
+
+I looked where the review above didn't, and found no new bug. The code hasn't changed, so that
+review's bug is still open. Its input is as late with `< tmp/day`, 1.3 to 2.3 s, but takes 1 ms with
+a TCP socket as standard input.
+
+### More for the owner to decide
+
+I ran each of these. ` / ` separates lines, and the numbers carry on from the list above.
+
+9. **When the A and B lines disagree, the first copy is believed, with no `stale` line,** if a later
+   message has been taken by then. `1 0 snapshot end / 2 1 add 1 buy 10 5 end / 3 2 heartbeat end /
+   2 1 add 1 buy 100 5 end` stays live with `bid 10 5`, and counts an ordinary repeat. With the last
+   two lines swapped, it's `ambiguous`. That follows the rules, but a lagging B line is little check
+   on A.
+10. **A held trade outlives its session, however old it is.** With `--prompt-trades`,
+    `1:1 0 snapshot end / 1:2 1 cancel 9 end / 1:3 2 trade 100 5 end /
+    2:1 86400000000000 snapshot end` opens the new day with yesterday's trade. A signal has to check
+    each trade's session or time.
+11. **After the clock goes back, an exact copy can cost a trade, though nothing was lost.** In
+    `1 100 snapshot end / 2 200 snapshot end / 3 50 heartbeat end / 1 100 snapshot end /
+    4 60 trade 100 1 end / 5 70 snapshot end`, the copy is `ambiguous` and trade 4 is dropped.
+    Without the copy, it's published. README.md's rule on exact copies leaves this case out.
+12. **A `heartbeat end` inside an event ends it,** though README.md says that a heartbeat "only
+    moves time on". With `--slice 0s`, `1 0 snapshot more / 2 0 add 1 buy 100 10 more /
+    3 1 heartbeat end / 4 1 add 2 buy 101 1 end` goes live with just the first order. A feed that
+    sends heartbeats on a timer has to mark those `more`.
+13. **A feed whose lines end in CR alone is skipped in silence if it opens with a comment.**
+    `printf '# day\r1 0 snapshot end\r2 1 trade 1 1 end\r\n'` gives no output, no warning and exit
+    code 0.
+14. **A prompt trade that mends a gap comes only after the whole backlog has been worked through.**
+    With `--prompt-trades --wait 5ms`, pipe in `1 0 snapshot end`, then `N N trade 100 1 end` for N
+    from 3 up, and after a pause, for N = 2. That trade took 25 to 40 ms with 99,999 waiting, and
+    0.3 to 0.5 s with a million and `--max-waiting 1000000`.
+15. **SIGTERM can cut the output in the middle of a number,** when a slow reader holds up a very
+    large publication. With 300,000 trades in one slice, it ended in `trade 44617 446`. That adds to
+    2 above. A reader that acts only at `publish` isn't misled by it.
+
+### What else I tried
+
+- README.md's recipe for merged lines, on 300 drawn feeds of three sessions, with each line losing
+  15% and B up to 1 ns short of the wait behind. Each ran plain, with `--prompt-trades` and with
+  `--slice 0s`. All 436,003 publications matched the exchange's own book, every trade came once and
+  in order, and only the restarts made the view stale.
+- 500,000 drawn prices against exact fractions, with exponents, signs, hundreds of zeros and values
+  around 2^63, 2^64 and 2^128. Each was printed exactly, or rightly refused.
+- 400 s of a FIFO with no writer yet, of a silent feed, and of a stalled reader on standard output
+  or standard error. Nothing timed out or was lost.
+- Non-blocking pipes, one socket for both input and output, a TCP reset in mid-line, pipes whose
+  writer had gone, `2>&1`, a full or closed standard error, a limit on file size, output appended to
+  the input, stopping and continuing, and ignored signals.
+- Odd file names, gzip and UTF-16 input, a 5 GB file and a 4.6 GB line.
+- Feeds of 1 to 3 million messages shaped to be slow: patterned ids, a book drained from either end
+  or the middle, steady churn, one event of 500,000 fills, constant gaps and 500,000 sessions. Each
+  took under 2 s and 120 MB, and churn on 1,000 orders stayed under 2 MB.
+- Without the flag, 10 million messages ran as fast as before the ticket, at 11acb8b.
