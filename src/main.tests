@@ -1,5 +1,6 @@
 // These tests run the real main on a simulated machine.
 import random
+import tasks
 import server/scenarios { CommandResult, becomes_true, run_command, start_command }
 import ./exchange { Notice, Transcript, View }
 
@@ -592,6 +593,18 @@ test "a reader that goes away ends the tool with 141" with scenarios {
     process = start_command("feed")
     process.close_output()
     expect process.wait_for_exit(1m) == 141
+  })
+}
+
+test "Ctrl-C publishes the open slice, with its trade" with scenarios {
+  with_tool(() => {
+    process = start_command("")
+    process.type_text("1 0 snapshot more\n2 0 add 1 buy 100 10 end\n3 5 fill 1 100 4 end\n")
+    _ = tasks.sleep(1s)
+    process.signal(:int)
+    expect process.wait_for_exit(1s) == 130
+    expect process.stdout() == "live\ntrade 3 5 100 4\nbid 100 6\npublish 3 5\n"
+    expect process.stderr() == ""
   })
 }
 
