@@ -1,6 +1,7 @@
 // These tests run the real main on a simulated machine.
 import random
 import tasks
+import unix
 import server/scenarios { CommandResult, becomes_true, run_command, start_command }
 import ./exchange { Notice, Transcript, View }
 
@@ -732,6 +733,30 @@ test "--prompt-trades changes no trade, stale line, warning or exit code" (
     prompt = run_command("--slice {slice}us --wait {wait}us --prompt-trades", input: input)
     expect only_trades_and_stale_lines(prompt) == only_trades_and_stale_lines(plain)
     if slice == 0 { expect prompt == plain }
+  })
+}
+
+test "a signal gives what ending the input after the last whole line would" (
+  seed: Int,
+  slice: SliceMicros,
+  wait: WaitMicros,
+  is_prompt: Bool,
+) with scenarios {
+  var rng = random.new(seed)
+  arguments = "--slice {slice}us --wait {wait}us {if is_prompt { "--prompt-trades" } else { "" }}"
+  whole_feed = exchange.transcript(seed, 5, 0).lines.join("\n")
+  with_tool(() => {
+    for signal in [unix.SignalKind.int, :term, :hup] {
+      arrived = whole_feed[..rng.below(whole_feed.size)]
+      ended = run_command(arguments, input: arrived[..arrived.find_last('\n') else 0])
+
+      process = start_command(arguments)
+      process.type_text(arrived)
+      _ = tasks.sleep(1s)
+      process.signal(signal)
+      expect process.wait_for_exit(1s) == 128 + signal.number
+      expect process.stdout() == ended.stdout and process.stderr() == ended.stderr
+    }
   })
 }
 
