@@ -64,11 +64,67 @@ def startup_ms():
 TRADE = "1 0 snapshot more\n2 0 add 1 buy 100 10 end\n3 5 fill 1 100 4 end\n"
 
 
-def busy_file():
-    with open("feed", "w") as feed:
-        feed.write(TRADE + lines(4, 1_000_000, churn))
-    with Tool("feed --prompt-trades --depth 1", subprocess.DEVNULL) as tool:
-        expect_prompt("a trade", tool.cpu_ms_once_stalled() - startup_ms())
+def busy_input():
+    """What's due is followed by a million lines, or by a single huge one."""
+    startup = startup_ms()
+    sources = [("feed", False), ("-", False), ("-", True), ("/dev/stdin", True)]
+    for rest in [lines(4, 1_000_000, churn), "#" * 100_000_000]:
+        for kind, opening, options in [
+            ("a trade", TRADE, "--prompt-trades"),
+            ("a slice", "2 0 snapshot end\n3 1000 heartbeat end\n", "--slice 1us"),
+            ("a stale line", "3 0 heartbeat end\n", ""),
+        ]:
+            with open("feed", "w") as feed:
+                feed.write(opening + rest)
+            for name, is_piped in sources:
+                with (
+                    open("feed") as file,
+                    subprocess.Popen(["cat", "feed"], stdout=subprocess.PIPE) as cat,
+                    Tool(f"{name} --depth 1 {options}", cat.stdout if is_piped else file) as tool,
+                ):
+                    source = f"{'a pipe' if is_piped else 'a file'} as {name}"
+                    expect_prompt(f"{kind} from {source}", tool.cpu_ms_once_stalled() - startup)
 
 
-busy_file()
+def slow_lines():
+    """A burst makes output due, and goes on with lines that take a long time."""
+    size = 500_000
+    after = size + 2
+    orders = "1 1 snapshot more\n" + lines(2, size, lambda n: f"add {n} buy {n % 50_000} 1 more")
+    trade = lambda _: "trade 1 1 end"
+    for name, options, setup, burst in [
+        (
+            "a deep view", "--depth 50000 --slice 0s",
+            orders + f"{after} 0 heartbeat end\n{after + 1} 0 heartbeat end\n",
+            lines(after + 2, 2, trade) + lines(after + 4, 1000, churn),
+        ),
+        (
+            "a huge event", "--slice 1s",
+            "0 0 snapshot end\n" + orders,
+            f"{after} 1000000000 heartbeat more\n{after + 1} 1000000000 heartbeat end\n",
+        ),
+        (
+            "waiting messages", "--prompt-trades --wait 1h --max-waiting 1000000",
+            "1 0 snapshot end\n" + lines(5, size, trade),
+            lines(2, 3, trade),
+        ),
+        (
+            "held trades", "--prompt-trades",
+            lines(1, size, trade),
+            f"{after} 0 heartbeat end\n{after + 2} 0 heartbeat end\n{after + 3} 0 snapshot end\n",
+        ),
+    ]:
+        with Tool(options, subprocess.PIPE) as tool:
+            with subprocess.Popen(["cat"], stdin=tool.reading, stdout=subprocess.DEVNULL) as reader:
+                try:
+                    tool.stdin.write(setup.encode())
+                    before = tool.cpu_ms_once_stalled()
+                finally:
+                    reader.kill()
+            tool.fill_output()
+            tool.stdin.write(burst.encode())
+            expect_prompt(name, tool.cpu_ms_once_stalled() - before)
+
+
+busy_input()
+slow_lines()
