@@ -29,6 +29,8 @@
 12. With `--prompt-trades`, no trade is kept back just because its slice hasn't ended.
 13. With `--prompt-trades` or without it, I get the same trades in the same order, and the same
     `stale` lines.
+14. Stopping the program gives me what ending its input there would, unless that takes over five
+    seconds or I press Ctrl-C again.
 
 ## Other rules
 - A message that comes after it was given up on never mends its gap. Its trade is dropped, and its
@@ -61,5 +63,7 @@
 - A line that can't be read doesn't make the view stale by itself. The gap that it leaves does.
 - At the end of the input, standard error tells of ignored messages, an unfinished event and trades
   that are still held. None of those changes the exit code.
+- A signal that was ignored when the program started, as SIGHUP is under `nohup`, stays ignored.
+- A Ctrl-C within 200 ms of the first signal counts as the same request, and cuts nothing.
 - A file is read only as far as it reached when it was opened. To follow one, pipe it in.
 - Only memory limits the number of orders, the size of a line or an event, and the held trades.

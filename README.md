@@ -180,6 +180,18 @@ The exit code is 0 even if there were gaps. It's 1 if some lines couldn't be rea
 reported and skipped, 2 for a wrong option or unreadable input, and 3 if output was lost. If the
 reader closes the pipe, it's 141.
 
+## Stopping it
+
+Ctrl-C (SIGINT), SIGTERM or SIGHUP acts as if the input had ended after the last whole line handled,
+with the same output and warnings. Half a line is neither used nor reported. The program then ends
+by that signal.
+
+**A slow reader has five seconds from the signal to take the rest of the output.** After that, or at
+a further Ctrl-C, the program ends at once, and its output may be cut in mid-line.
+
+In a pipeline, Ctrl-C stops the reader too. To let it have the last publication, signal only this
+program.
+
 ## What's proved
 
 These rules hold for every sequence of messages. With `--wait`, they apply in the order that

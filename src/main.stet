@@ -6,8 +6,10 @@ must only panic explicitly
 
 import cli
 import io
+import sockets
 import ./feed
 import ./filter { Filter }
+import ./input
 import ./market { Depth }
 import ./output { Output }
 import ./sequencer { Capacity, Limits, Sequencer }
@@ -31,6 +33,12 @@ Options is cli.Cli {
 }
 
 type FeedTime = Duration where it >= 0s, "can't be negative"
+
+// How long a slow reader has to take the rest of the output, after a signal.
+const grace_period = 5s
+
+// A reader that goes away, as `head` does, ends the program with no warnings.
+const closed_pipe_code: u8 = 141
 
 data OutputLost { cause: io.Error }
 
@@ -70,7 +78,7 @@ fn run(options: Options, write: fn([u8]) fails io.Error) -> u8 {
   filter = Filter.new(options.depth, options.slice, options.prompt_trades)
   var sequencer = Sequencer.new(filter, limits)
   var line_number = 0, exit_code: u8 = 0
-  io.reader_or_stdin(options.file?.path()).each_line(line => {
+  input.each_line(options.file?.path(), line => {
     line_number += 1
     parsed = feed.parse(line) catch problem {
       exit_code = io.report(1, "toplevels: line {line_number}: {problem.message}")
@@ -83,6 +91,8 @@ fn run(options: Options, write: fn([u8]) fails io.Error) -> u8 {
   }
 
   send(sequencer.finish(), write)
+  if Stdout.flush() is :failed(:closed) { return closed_pipe_code }
+
   warn_of_unpublished(sequencer.filter)
   if sequencer.late_count > 0 {
     Log.line("toplevels: late messages put back in order: {sequencer.late_count}")
@@ -107,8 +117,7 @@ fn warn_of_unpublished(filter: Filter) {
   }
 }
 
-fn main() -> u8 {
-  options = cli.read<Options>("toplevels") catch e { return cli.report(e) }
+fn run_to_stdout(options: Options) -> u8 {
   var exit_code: u8 = 0
   io.with_stdout(write => { exit_code = run(options, write) }) catch e {
     cause = match e {
@@ -116,7 +125,21 @@ fn main() -> u8 {
       io.Error(cause) => cause
     }
 
+    if cause.reason is :closed { return closed_pipe_code }
     return io.report(3, "toplevels: the output is incomplete: {cause}")
+  }
+
+  exit_code
+}
+
+fn main() -> u8 {
+  options = cli.read<Options>("toplevels") catch e { return cli.report(e) }
+  (exit_code, received) =
+    sockets.until_signal([:int, :term, :hup], grace_period, () => run_to_stdout(options))
+  if received is some(signal) {
+    Signals.exit_with_signal(signal)
+  } else if exit_code == closed_pipe_code {
+    Signals.exit_with_signal(:pipe)
   }
 
   exit_code

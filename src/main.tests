@@ -32,6 +32,13 @@ test "the feed comes from a file or standard input" with scenarios {
   })
 }
 
+test "a byte-order mark is dropped, but only at the start" with scenarios {
+  with_tool(() => {
+    expect run_command("", input: "\u{feff}{small_feed}") == run_command("feed")
+    expect run_command("", input: "\n\u{feff}{small_feed}").exit_code == 1
+  })
+}
+
 const example_feed: [u8] = embed "../examples/feed.txt"
 
 test "the example in README.md" with scenarios {
