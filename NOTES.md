@@ -31,6 +31,7 @@
     `stale` lines.
 14. Stopping the program gives me what ending its input there would, unless that takes over five
     seconds or I press Ctrl-C again.
+15. What's due is never kept back because more input is waiting to be read.
 
 ## Other rules
 - A message that comes after it was given up on never mends its gap. Its trade is dropped, and its

@@ -176,6 +176,11 @@ REASON is `gap`, `restart` or `ambiguous`, as above, `no_snapshot` (the feed beg
 
 Trades from whole events that arrive while the view is stale are held, and follow the next `live`.
 
+From any input, however busy, a publication or a `stale` line reaches a ready reader within about
+10 ms of being due. What one line of input brings is written once all of that line's work is done.
+That takes longer if it ends a huge event, or brings out a great many waiting messages or held
+trades: up to about 40 ms for each 100,000.
+
 The exit code is 0 even if there were gaps. It's 1 if some lines couldn't be read, each of which is
 reported and skipped, 2 for a wrong option or unreadable input, and 3 if output was lost. If the
 reader closes the pipe, it's 141.

@@ -167,6 +167,8 @@ pub fn Assembler.is_inside_event(self) -> Bool {
   @previous is some(previous) and not previous.ends_event
 }
 
+pub fn Assembler.part_count(self) -> Size { @parts.size }
+
 pub spec fn Assembler.has_reached(self, stamp: Stamp) -> Bool {
   @previous is some(previous) and not stamp.is_beyond(previous.stamp)
 }

@@ -6,18 +6,13 @@ import tasks
 
 const byte_order_mark = "\u{feff}"
 
-// A signal is only noticed at a wait, and busy input brings none, so the reading pauses now and
-// then. A pause before every line would make an ordinary run a third slower.
-const lines_per_pause = 64
-
-// Like `io.Reader.each_line`, but returns between two lines once the task is canceled, however much
-// input is ready. Half a line is then left out.
+// Like `io.Reader.each_line`, but returns between two lines once the task is canceled. Half a line
+// is then left out.
 pub fn each_line<E>(path: Path?, handle: fn([u8]) fails E | io.Error) {
   var reader = io.reader_or_stdin(path), lines = LineReader.new(system.no_limit)
-  while advance(edit lines, edit reader) {
+  while not tasks.is_canceled() and advance(edit lines, edit reader) {
     line = lines.line()
     handle(if lines.number == 1 { line.strip_prefix(byte_order_mark) else line } else { line })
-    if lines.number % lines_per_pause == 0 and not tasks.yield_now() { return }
   }
 }
 

@@ -12,6 +12,7 @@ import ./filter { Filter }
 import ./input
 import ./market { Depth }
 import ./output { Output }
+import ./pacer { Pacer }
 import ./sequencer { Capacity, Limits, Sequencer }
 
 // Condenses an order-by-order feed into changes to the best few prices.
@@ -76,7 +77,7 @@ fn run(options: Options, write: fn([u8]) fails io.Error) -> u8 {
 
   limits = Limits { wait: options.wait, max_waiting: options.max_waiting }
   filter = Filter.new(options.depth, options.slice, options.prompt_trades)
-  var sequencer = Sequencer.new(filter, limits)
+  var sequencer = Sequencer.new(filter, limits), pacer = Pacer.new()
   var line_number = 0, exit_code: u8 = 0
   input.each_line(options.file?.path(), line => {
     line_number += 1
@@ -86,6 +87,7 @@ fn run(options: Options, write: fn([u8]) fails io.Error) -> u8 {
     }
 
     if parsed is some(message) { send(sequencer.accept(message), write) }
+    pacer.after_line(sequencer)
   }) catch io.Error(cause) {
     exit_code = io.report(2, "toplevels: {cause}")
   }

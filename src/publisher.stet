@@ -94,6 +94,9 @@ pub fn Publisher.new(depth: Depth) -> Publisher {
   Publisher { depth }
 }
 
+// How many levels the reader has.
+pub fn Publisher.level_count(self) -> Size { @bids.size + @asks.size }
+
 // Keeps an event's trades for the next publication.
 pub fn Publisher.hold_trades(edit self, event: [Message]) {
   claim identical(self, Publisher { ..old self, held_trades: @held_trades })

@@ -96,6 +96,11 @@ pub fn Sequencer.new(take filter: Filter, limits: Limits) -> Sequencer {
   Sequencer { limits, filter, waiting: Waiting.new() }
 }
 
+// How many messages are waiting, part of an unfinished event, or held as trades.
+pub fn Sequencer.backlog(self) -> Int {
+  @waiting.count() + @filter.assembler.part_count() + @filter.held_trade_count()
+}
+
 // A message that isn't ignored either opens a session, or is new to the current one.
 type Arrival = repeat | ambiguous | opening | new
 
