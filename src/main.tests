@@ -255,20 +255,122 @@ test "a live feed is answered as it arrives" with scenarios {
 }
 
 // Runs the command, and expects these lines, and these counts on standard error.
-fn expect_run(arguments: Str, input: Str, output: [Str], ignored: Int, late: Int) {
+fn expect_run(
+  arguments: Str,
+  input: Str,
+  output: [Str],
+  ignored: Int,
+  late: Int,
+  dropped: Int = 0,
+  is_inside_event: Bool = false,
+) {
   var stderr = ""
   if ignored > 0 {
     stderr.add("toplevels: messages ignored as repeated or late: {ignored}\n")
+  }
+
+  if is_inside_event {
+    stderr.add("toplevels: the input ended inside an event, which wasn't published\n")
   }
 
   if late > 0 {
     stderr.add("toplevels: late messages put back in order: {late}\n")
   }
 
+  if dropped > 0 {
+    stderr.add("toplevels: trades dropped from incomplete events: {dropped}\n")
+  }
+
   with_tool(() => {
     expect run_command(arguments, input: input)
       == CommandResult { stdout: output.join("\n") + "\n", stderr }
   })
+}
+
+test "a trade that follows a gap is counted as dropped, and a held one isn't" with scenarios {
+  input = "1 0 snapshot end\n3 10 trade 100 4 end\n4 20 trade 100 5 end\n5 30 snapshot end\n"
+  output = ["live", "publish 1 0", "stale 3 10 gap", "live", "trade 4 20 100 5", "publish 5 30"]
+  expect_run("", input, output, ignored: 0, late: 0, dropped: 1)
+}
+
+test "trades are counted as dropped if a snapshot or the input's end cuts their event"
+    with scenarios {
+  input = """
+    1 0 snapshot more
+    2 0 add 1 buy 100 10 end
+    3 10 fill 1 100 4 more
+    4 10 trade 100 2 more
+    5 20 snapshot more
+    6 20 add 1 buy 100 6 end
+    7 30 fill 1 100 1 end
+    8 40 fill 1 100 2 more
+    """
+
+  output = [
+    "live",
+    "bid 100 10",
+    "publish 2 0",
+    "stale 5 20 unfinished_event",
+    "live",
+    "trade 7 30 100 1",
+    "bid 100 5",
+    "publish 7 30",
+  ]
+  expect_run(
+    "--prompt-trades",
+    input,
+    output,
+    ignored: 0,
+    late: 0,
+    dropped: 3,
+    is_inside_event: true,
+  )
+}
+
+test "a copy of a dropped trade isn't counted again" with scenarios {
+  input = """
+    1 0 snapshot end
+    3 20 trade 100 3 more
+    3 20 trade 100 3 more
+    2 10 trade 100 2 end
+    5 40 trade 100 5 end
+    5 40 trade 100 5 end
+    6 50 trade 100 6 end
+    """
+
+  with_tool(() => {
+    result = run_command("--wait 5ms", input: input)
+    expect result.exit_code == 0
+    expect result.stdout == "live\ntrade 2 10 100 2\npublish 2 10\nstale 5 40 gap\n"
+    expect result.stderr.lines() == [
+      "toplevels: messages ignored as repeated or late: 2",
+      "toplevels: the input ended while stale, with trades unpublished: 1",
+      "toplevels: late messages put back in order: 1",
+      "toplevels: trades dropped from incomplete events: 2",
+    ]
+  })
+}
+
+test "the feed's start and a restart drop trades, and a contradiction doesn't" with scenarios {
+  input = """
+    1:1 0 trade 100 1 end
+    1:2 10 snapshot end
+    1:3 20 fill 9 100 3 end
+    1:4 30 trade 100 4 more
+    2:1 40 snapshot end
+    """
+
+  output = [
+    "stale 1:1 0 no_snapshot",
+    "live",
+    "publish 1:2 10",
+    "stale 1:3 20 unknown_order",
+    "stale 2:1 40 restart",
+    "live",
+    "trade 1:3 20 100 3",
+    "publish 2:1 40",
+  ]
+  expect_run("", input, output, ignored: 0, late: 0, dropped: 2)
 }
 
 const merged_feed: [u8] = embed "../examples/merged.txt"
