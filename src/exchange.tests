@@ -15,6 +15,7 @@ pub data Transcript {
   unreadable: List<Int> = [],
   ignored_count: Int = 0,
   late_count: Int = 0,
+  taken_trade_count: Int = 0,
   is_inside_event: Bool = false,
   // The trades of whole events that the reader hasn't had yet.
   owed_trades: List<Text> = [],
@@ -359,6 +360,7 @@ fn Reader.take_in(edit self, sent: Sent) {
   }
 
   @taken.push(sent)
+  if sent.body.cut(' ').0 is "fill" | "trade" { @transcript.taken_trade_count += 1 }
   @transcript.is_inside_event = not sent.ends_event()
   if sent.outcome is some(outcome) { @end_event(sent, outcome) }
   if @prompt_trades and not @transcript.owed_trades.is_empty() { @mark_due() }

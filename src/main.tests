@@ -780,6 +780,14 @@ fn warnings(expected: Transcript) -> List<Text> {
     lines.push("late messages put back in order: {expected.late_count}")
   }
 
+  // Each trade that's taken is published, counted as unpublished or counted as dropped.
+  published =
+    expected.notices.sum(notice => if notice is :published(_, trades, _) { trades.size } else { 0 })
+  dropped = expected.taken_trade_count - published - expected.owed_trades.size
+  if dropped != 0 {
+    lines.push("trades dropped from incomplete events: {dropped}")
+  }
+
   lines.map(line => "toplevels: {line}")
 }
 
