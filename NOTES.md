@@ -32,10 +32,12 @@
 14. Stopping the program gives me what ending its input there would, unless that takes over five
     seconds or I press Ctrl-C again.
 15. What's due is never kept back because more input is waiting to be read.
+16. Each trade that's taken is published, counted as unpublished or counted as dropped, exactly
+    once, unless output is cut.
 
 ## Other rules
-- A message that comes after it was given up on never mends its gap. Its trade is dropped, and its
-  snapshot isn't fresh.
+- A message that comes after it was given up on never mends its gap. Its trade is only counted as
+  an ignored message, and its snapshot isn't fresh.
 - A wait is measured against each arriving message's own time, and not the latest time seen. So one
   wild time can end a wait early, and a clock that goes back makes it longer.
 - A message counts as put back in order when it arrives, even if it's later taken as a `gap`.
@@ -63,7 +65,7 @@
 - An order's id may be used again once the order has gone.
 - A line that can't be read doesn't make the view stale by itself. The gap that it leaves does.
 - At the end of the input, standard error tells of ignored messages, an unfinished event and trades
-  that are still held. None of those changes the exit code.
+  that are still held or were dropped. None of those changes the exit code.
 - A signal that was ignored when the program started, as SIGHUP is under `nohup`, stays ignored.
 - A Ctrl-C within 200 ms of the first signal counts as the same request, and cuts nothing.
 - A file is read only as far as it reached when it was opened. To follow one, pipe it in.

@@ -175,6 +175,14 @@ REASON is `gap`, `restart` or `ambiguous`, as above, `no_snapshot` (the feed beg
 `unknown_order`, `duplicate_order` or `overfill`.
 
 Trades from whole events that arrive while the view is stale are held, and follow the next `live`.
+Those of any other event are dropped, including one that's unfinished when the input ends. Each
+`fill` or `trade` that's taken is either published, or counted in one of these lines on standard
+error:
+
+    toplevels: the input ended while stale, with trades unpublished: 3
+    toplevels: trades dropped from incomplete events: 1
+
+Each is left out at 0, and the count of dropped trades comes after all the other counts.
 
 From any input, however busy, a publication or a `stale` line reaches a ready reader within about
 10 ms of being due. What one line of input brings is written once all of that line's work is done.
@@ -223,6 +231,8 @@ messages are taken. The proofs leave out two things:
 - The trades of any other event are never published. An event isn't whole if a `gap`, a `restart`,
   an `ambiguous` or a snapshot interrupts it. Nor is the first event of the feed, or the first after
   a `gap`, a `restart` or an `ambiguous`, unless it's a snapshot.
+- The number of trades taken is exactly the number published, plus those still held, plus those
+  counted as dropped. Printing the counts is only tested.
 - If the feed is complete and in order, and each session opens on a snapshot, no message is ignored,
   and every event that reaches its `end` is whole, whatever the clock does.
 

@@ -13,10 +13,12 @@ pub type Assembler {
   parts: List<Message> = [],
   // No message has been received since the start of the feed, or since `cut`.
   is_cut: Bool = true,
+  pub readonly trade_count: Int = 0,
   pub readonly received: ProofOnly<List<Message>> = proof_only([]),
   pub readonly since_cut: ProofOnly<List<Message>> = proof_only([]),
 }
   claim @previous == @received.last()
+  claim @trade_count == @received.count(message => message.is_trade())
   claim @last_snapshot == last_snapshot_in(@received)
   claim every message in @received { message.stamp.time <= @latest_time }
   claim if @received.is_empty() {
@@ -241,6 +243,7 @@ pub fn Assembler.add(edit self, message: Message) -> List<Message>? {
 
   @latest_time = max(@latest_time, message.stamp.time)
   if message.body is :snapshot { @last_snapshot = message }
+  if message.is_trade() { @trade_count += 1 }
   @previous = message
   @is_cut = false
   @received = proof_only(@received + [message])

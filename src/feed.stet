@@ -13,6 +13,8 @@ pub type Body =
   | trade(Price, Quantity)
   | heartbeat
 
+pub fn Message.is_trade(self) -> Bool { @body is :fill(_, _, _) | :trade(_, _) }
+
 pub table Problem | message: LogLine {
   not_utf8        | "the line isn't UTF-8"
   bad_sequence    | "expected a sequence number"

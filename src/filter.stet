@@ -61,6 +61,15 @@ pub fn Filter.is_stale(self) -> Bool { @replica is none }
 pub fn Filter.is_inside_event(self) -> Bool { @assembler.is_inside_event() }
 pub fn Filter.held_trade_count(self) -> Size { @publisher.held_trades.size }
 
+// An event that's unfinished counts as dropped, so this is for the end of the input.
+pub fn Filter.dropped_trade_count(self) -> i128 {
+  // Each trade that's taken is published, held or counted here.
+  claim trades_sent(@publisher.sent).size + @held_trade_count() + result
+    == @assembler.received.count(message => message.body is :fill(_, _, _) | :trade(_, _))
+
+  @assembler.trade_count - @publisher.trade_count
+}
+
 pub spec fn Filter.is_same_but_for_count(self, other: Filter) -> Bool {
   identical(self, Filter { ..other, repeat_count: @repeat_count })
 }
@@ -299,6 +308,10 @@ pub fn Filter.accept(edit self, message: Message) -> List<Output> {
     }
   }
 
+  prove every stamp: Stamp {
+    if @publisher.has_used(stamp) { not stamp.is_beyond(message.stamp) }
+  }
+
   event = @assembler.add(message) else return outputs
   prove every part in event { not part.stamp.is_beyond(message.stamp) }
   apply(edit @replica, event) catch conflict {
@@ -310,6 +323,10 @@ pub fn Filter.accept(edit self, message: Message) -> List<Output> {
     if output is :publication(_) {
       at == 0 and publishes(old @publisher.sent + [output], old @replica, depth)
     }
+  }
+
+  prove every stamp: Stamp {
+    if @publisher.has_used(stamp) { not stamp.is_beyond(message.stamp) }
   }
 
   prove trades_sent(outputs) + @publisher.held_trades == old @publisher.held_trades

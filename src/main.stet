@@ -100,6 +100,11 @@ fn run(options: Options, write: fn([u8]) fails io.Error) -> u8 {
     Log.line("toplevels: late messages put back in order: {sequencer.late_count}")
   }
 
+  dropped_count = sequencer.filter.dropped_trade_count()
+  if dropped_count > 0 {
+    Log.line("toplevels: trades dropped from incomplete events: {dropped_count}")
+  }
+
   exit_code
 }
 

@@ -122,7 +122,8 @@ test "what the end of the input leaves unpublished is reported" with scenarios {
   with_tool(() => {
     expect run_command("", input: "1 0 snapshot end\n2 0 trade 10 1 more\n") == CommandResult {
       stdout: "live\npublish 1 0\n",
-      stderr: "toplevels: the input ended inside an event, which wasn't published\n",
+      stderr: "toplevels: the input ended inside an event, which wasn't published\n"
+        + "toplevels: trades dropped from incomplete events: 1\n",
     }
 
     expect run_command("", input: "1 0 heartbeat end\n2 0 trade 10 1 end\n") == CommandResult {
@@ -208,7 +209,7 @@ test "a held trade keeps its own session across a restart" with scenarios {
       "ask 11 4",
       "publish 2027010702:2 15",
     ]
-    expect result.stderr == ""
+    expect result.stderr == "toplevels: trades dropped from incomplete events: 2\n"
   })
 }
 

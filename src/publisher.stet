@@ -2,7 +2,7 @@
 import ./book
 import ./feed { Message }
 import ./market { Depth, Level, OrderId, Price, Side, Stamp }
-import ./output { Fault, Output, Publication, Trade, is_live_after, lines_for }
+import ./output { Fault, Output, Publication, Trade, is_live_after, lines_for, trades_sent }
 import ./replica { Replica }
 import ./view { replayed }
 
@@ -13,10 +13,12 @@ pub type Publisher {
   bids: List<Level> = [],
   asks: List<Level> = [],
   pub readonly held_trades: List<Trade> = [],
+  pub readonly trade_count: i128 = 0,
   pub readonly sent: ProofOnly<List<Output>> = proof_only([]),
 }
   claim is_shown(@sent, :buy, @bids) and is_shown(@sent, :sell, @asks)
   claim @is_live == is_live_after(@sent)
+  claim @trade_count == trades_sent(@sent).size + @held_trades.size
   claim every at, output in @sent {
     if output is :publication(news) { is_news(@sent[..at], news) }
   }
@@ -99,7 +101,12 @@ pub fn Publisher.level_count(self) -> Size { @bids.size + @asks.size }
 
 // Keeps an event's trades for the next publication.
 pub fn Publisher.hold_trades(edit self, event: [Message]) {
-  claim identical(self, Publisher { ..old self, held_trades: @held_trades })
+  claim identical(self, Publisher {
+    ..old self,
+    held_trades: @held_trades,
+    trade_count: @trade_count,
+  })
+
   claim @held_trades == old @held_trades + trades_in(event)
   claim every stamp: Stamp {
     if @has_used(stamp) {
@@ -107,7 +114,9 @@ pub fn Publisher.hold_trades(edit self, event: [Message]) {
     }
   }
 
-  @held_trades.append(event.filter_map(message => trade_of(message)))
+  trades = event.filter_map(message => trade_of(message))
+  @trade_count += trades.size
+  @held_trades.append(trades)
 }
 
 // Returns none if the reader already knows all there is to tell.
