@@ -118,6 +118,27 @@ test "a line that can't be read is reported, and leaves a gap" with scenarios {
   })
 }
 
+test "a comment with more text after a CR is an unreadable line" with scenarios {
+  with_tool(() => {
+    problem = "a comment has text after a CR, which doesn't end a line"
+    expect run_command("", input: "# day\r1 0 snapshot end\r2 1 trade 1 1 end\r\n")
+      == CommandResult { exit_code: 1, stderr: "toplevels: line 1: {problem}\n" }
+    expect run_command(
+      "",
+      input: "1 0 snapshot end\n  # note\r2 1 trade 1 1 end\n3 2 snapshot end\n",
+    )
+      == CommandResult {
+        exit_code: 1,
+        stdout: "live\npublish 1 0\nstale 3 2 gap\nlive\npublish 3 2\n",
+        stderr: "toplevels: line 2: {problem}\n",
+      }
+
+    input = "# day\r\n# twice converted\r \t\r\n1 0 snapshot end\r\n2 1 trade 1 1 end\r\n# done\r"
+    expect run_command("", input: input)
+      == CommandResult { stdout: "live\ntrade 2 1 1 1\npublish 2 1\n" }
+  })
+}
+
 test "what the end of the input leaves unpublished is reported" with scenarios {
   with_tool(() => {
     expect run_command("", input: "1 0 snapshot end\n2 0 trade 10 1 more\n") == CommandResult {
