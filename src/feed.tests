@@ -35,6 +35,21 @@ test "blank lines and comments hold no message" {
   expect parse(each("", " \t", "# 1 2 snapshot end", "  #")) is none
 }
 
+test "a line is skipped in silence just if it's blank or one comment, even if CR ended lines" {
+  pieces = ["", " ", "\t", "\r", "#", "1 0 trade 1 1 end"]
+  var lines: List<Text> = [""]
+  for _ in 0..6 {
+    lines = lines.flat_map(line => pieces.map(piece => "{line}{piece}"))
+  }
+
+  for line in lines {
+    parts = line.split('\r').map(part => part.trim()).filter(part => not part.is_empty())
+    is_harmless = parts.size <= 1 and parts.all(part => part.starts_with("#"))
+    is_skipped = (parse(line) is none) catch _ { false }
+    expect (line, is_skipped) == (line, is_harmless)
+  }
+}
+
 test "a wrong field is named" {
   expect parse([0xff]) fails :not_utf8
   expect parse("{each("-1", "x", "9223372036854775808")} 2 heartbeat end") fails :bad_sequence
