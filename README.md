@@ -37,7 +37,8 @@ With no file it reads standard input, and answers as the feed arrives.
 ## Input
 
 Each line is one message, with its fields separated by spaces. Blank lines, and lines that begin
-with `#`, are skipped.
+with `#`, are skipped. A line ends at LF or CR LF, and never at CR alone. So that a comment can't
+hide messages, one with anything but white space after a CR is an unreadable line.
 
     SEQUENCE TIME MESSAGE end|more
 

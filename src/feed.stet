@@ -25,11 +25,15 @@ pub table Problem | message: LogLine {
   bad_price       | "expected a price, with at most 9 decimal places"
   bad_quantity    | "expected a quantity, which is a whole number above 0"
   bad_ending      | "expected the line to finish with end or more"
+  bad_comment     | "a comment has text after a CR, which doesn't end a line"
 }
 
 // Returns none for a blank line or a comment.
 pub fn parse(line: [u8]) -> Message? {
-  if line.trim_start().first() is none | some('#') { return none }
+  if line.trim_start().first() is none | some('#') {
+    if line.trim().has('\r') { fail Problem.bad_comment }
+    return none
+  }
 
   var fields = Fields { rest: line.utf8() else fail Problem.not_utf8 }
   (session, sequence) = fields.sequence() else fail Problem.bad_sequence
