@@ -32,4 +32,23 @@ def expect_same_cost(name, messages, options):
     assert deep < 3 * shallow + 0.1, report
 
 
-expect_same_cost("heartbeats", ["heartbeat end"] * COUNT, "--slice 0s")
+# Each of these begins a quiet spell. Most leave the view as it was, and so publish nothing.
+CHANGES = [
+    [],
+    ["amend 0 0 8 end"],
+    ["amend 7 7 9 end"],
+    ["fill 7 7 1 end"],
+    ["cancel 8 more", "add 8 buy 8 9 end"],
+    ["cancel 99999 end", *SNAPSHOT],
+    SNAPSHOT,
+]
+
+for name, event in [
+    ("heartbeats", ["heartbeat end"]),
+    ("trades", ["trade 7 1 end"]),
+    ("both in one event", ["trade 7 1 more", "heartbeat end"]),
+]:
+    spell = event * (COUNT // len(CHANGES))
+    messages = [message for change in CHANGES for message in change + spell]
+    for options in ["--slice 0s", "--slice 1us", "--prompt-trades", "--slice 0s --wait 1ms"]:
+        expect_same_cost(name, messages, options)
