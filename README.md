@@ -155,7 +155,12 @@ Three things still delay a trade:
   as a snapshot has brought the book back.
 - **It's waiting for a missing number,** with `--wait`. It comes when it's taken.
 
-Each publication compares all the best levels, so with a huge `--depth` each trade takes longer.
+## What depth costs
+
+After a `snapshot`, `add`, `amend`, `fill` or `cancel`, the next publication that's due compares all
+the best levels, even if none turns out to have changed. That takes 5 to 10 ns a level, or up to
+0.1 ms with 5,000 a side. It happens at most once for each slice or prompt trade, or with
+`--slice 0s` for each event. While only `heartbeat` and `trade` messages come, depth costs nothing.
 
 ## Output
 

@@ -127,7 +127,7 @@ pub fn Book.new() -> Book {
 pub fn Book.apply(edit self, updates: [Update]) {
   claim succeeds == are_allowed(old @orders, updates)
   claim if fails Conflict(conflict) { is_first_conflict(old @orders, updates, conflict) }
-  claim if fails { identical(self, old self) }
+  claim if fails or updates.is_empty() { identical(self, old self) }
   claim if succeeds {
     every id: OrderId {
       @orders.get(id) == order_after((old @orders).get(id), id, updates)

@@ -14,6 +14,7 @@ pub type Body =
   | heartbeat
 
 pub fn Message.is_trade(self) -> Bool { @body is :fill(_, _, _) | :trade(_, _) }
+pub fn Message.touches_orders(self) -> Bool { @body is not :heartbeat | :trade(_, _) }
 
 pub table Problem | message: LogLine {
   not_utf8        | "the line isn't UTF-8"

@@ -27,6 +27,9 @@ pub type Filter {
   // The view is never stale without the reader knowing.
   claim if @replica is none { not is_live_after(@publisher.sent) }
 
+  // The publisher hears of every change to the orders.
+  claim if @replica is some(current) { @publisher.is_in_step(current.book.orders) }
+
   // No price or trade comes from beyond the last message taken.
   claim every stamp: Stamp {
     if @publisher.has_used(stamp) { @assembler.has_reached(stamp) }
@@ -332,7 +335,7 @@ pub fn Filter.accept(edit self, message: Message) -> List<Output> {
   prove trades_sent(outputs) + @publisher.held_trades == old @publisher.held_trades
 
   // Trades don't depend on the book, so they're kept even while it's stale.
-  @publisher.hold_trades(event)
+  @publisher.note_event(event)
   if @slice == 0s or (@prompt_trades and not @publisher.held_trades.is_empty()) {
     publish(edit @publisher, @replica, edit outputs)
   }
@@ -412,6 +415,8 @@ fn apply(edit replica: Replica?, event: [Message]) {
 }
 
 fn publish(edit publisher: Publisher, replica: Replica?, edit outputs: List<Output>) {
+  proved require if replica is some(current) { publisher.is_in_step(current.book.orders) }
+
   if replica is some(current) and publisher.publish(current) is some(news) {
     outputs.push(:publication(news))
   }
@@ -425,6 +430,8 @@ fn go_stale(
   fault: Fault,
   edit outputs: List<Output>,
 ) {
+  proved require if replica is some(current) { publisher.is_in_step(current.book.orders) }
+
   publish(edit publisher, replica, edit outputs)
   outputs.push(publisher.withdraw(stamp, fault))
   replica = none

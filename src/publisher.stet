@@ -1,7 +1,7 @@
 // Remembers what the reader has been sent, and sends it only what's new.
 import ./book
 import ./feed { Message }
-import ./market { Depth, Level, OrderId, Price, Side, Stamp }
+import ./market { Depth, Level, Order, OrderId, Price, Side, Stamp }
 import ./output { Fault, Output, Publication, Trade, is_live_after, lines_for, trades_sent }
 import ./replica { Replica }
 import ./view { replayed }
@@ -12,12 +12,15 @@ pub type Publisher {
   is_live: Bool = false,
   bids: List<Level> = [],
   asks: List<Level> = [],
+  // No order has been touched since that view was last compared with the book.
+  is_current: Bool = false,
   pub readonly held_trades: List<Trade> = [],
   pub readonly trade_count: i128 = 0,
   pub readonly sent: ProofOnly<List<Output>> = proof_only([]),
 }
   claim is_shown(@sent, :buy, @bids) and is_shown(@sent, :sell, @asks)
   claim @is_live == is_live_after(@sent)
+  claim if @is_current { @is_live }
   claim @trade_count == trades_sent(@sent).size + @held_trades.size
   claim every at, output in @sent {
     if output is :publication(news) { is_news(@sent[..at], news) }
@@ -55,6 +58,15 @@ pub spec fn shows_true_best(sent: [Output], replica: Replica, depth: Int) -> Boo
     and any asks: List<Level> {
       is_shown(sent, :sell, asks) and book.are_true_best(asks, replica.book.orders, :sell, depth)
     }
+}
+
+// If the publisher takes the reader's view to be current, then it has these orders' best levels.
+pub spec fn Publisher.is_in_step(self, orders: Map<OrderId, Order>) -> Bool {
+  opaque
+  if @is_current {
+    book.are_true_best(@bids, orders, :buy, @depth)
+      and book.are_true_best(@asks, orders, :sell, @depth)
+  }
 }
 
 // A publication or a trade has this stamp, and has been sent or is held.
@@ -99,12 +111,13 @@ pub fn Publisher.new(depth: Depth) -> Publisher {
 // How many levels the reader has.
 pub fn Publisher.level_count(self) -> Size { @bids.size + @asks.size }
 
-// Keeps an event's trades for the next publication.
-pub fn Publisher.hold_trades(edit self, event: [Message]) {
+// Keeps an event's trades for the next publication, and notes whether levels may have changed.
+pub fn Publisher.note_event(edit self, event: [Message]) {
   claim identical(self, Publisher {
     ..old self,
     held_trades: @held_trades,
     trade_count: @trade_count,
+    is_current: @is_current,
   })
 
   claim @held_trades == old @held_trades + trades_in(event)
@@ -114,6 +127,12 @@ pub fn Publisher.hold_trades(edit self, event: [Message]) {
     }
   }
 
+  claim every orders: Map<OrderId, Order> {
+    @is_in_step(orders)
+      == ((old self).is_in_step(orders) or event.any(part => part.touches_orders()))
+  }
+
+  if event.any(part => part.touches_orders()) { @is_current = false }
   trades = event.filter_map(message => trade_of(message))
   @trade_count += trades.size
   @held_trades.append(trades)
@@ -121,6 +140,8 @@ pub fn Publisher.hold_trades(edit self, event: [Message]) {
 
 // Returns none if the reader already knows all there is to tell.
 pub fn Publisher.publish(edit self, replica: Replica) -> Publication? {
+  proved require @is_in_step(replica.book.orders)
+  claim @is_in_step(replica.book.orders)
   claim @depth == old @depth
   claim @sent == old @sent + if result is some(news) { [Output.publication(news)] } else { [] }
 
@@ -135,8 +156,17 @@ pub fn Publisher.publish(edit self, replica: Replica) -> Publication? {
   claim @held_trades.is_empty()
   claim old @held_trades == if result is some(news) { news.trades } else { [] }
 
+  if @is_current {
+    if @held_trades.is_empty() { return none }
+    trades = replace(edit @held_trades, [])
+    news = Publication { as_of: replica.as_of, is_first: false, trades, bids: [], asks: [] }
+    @sent = proof_only(@sent + [Output.publication(news)])
+    return news
+  }
+
   bids = replica.book.best(:buy, @depth)
   asks = replica.book.best(:sell, @depth)
+  @is_current = true
   if @is_live and @held_trades.is_empty() and bids == @bids and asks == @asks { return none }
 
   news = Publication {
@@ -174,6 +204,7 @@ pub fn Publisher.withdraw(edit self, stamp: Stamp, fault: Fault) -> Output {
 
   notice = Output.stale(stamp, fault)
   @is_live = false
+  @is_current = false
   @bids.clear()
   @asks.clear()
   @sent = proof_only(@sent + [notice])

@@ -11,12 +11,17 @@ fn started(replica: Replica) -> Publisher {
   publisher
 }
 
+fn apply(line: Str, edit replica: Replica, edit publisher: Publisher) {
+  replica.apply(messages([line]))
+  publisher.note_event(messages([line]))
+}
+
 test "a change below the best levels isn't published, until a better level empties" {
   var replica = two_bids(), publisher = started(replica)
-  replica.apply(messages(["4 0 amend 2 9 8 end"]))
+  apply("4 0 amend 2 9 8 end", edit replica, edit publisher)
   expect publisher.publish(replica) is none
 
-  replica.apply(messages(["5 0 cancel 1 end"]))
+  apply("5 0 cancel 1 end", edit replica, edit publisher)
   expect publisher.publish(replica)?.bids
     == [Level { price: 10, total: 0 }, Level { price: 9, total: 8 }]
 }
@@ -24,7 +29,7 @@ test "a change below the best levels isn't published, until a better level empti
 test "equal trades stay apart, and go out once even if no level changed" {
   replica = two_bids()
   var publisher = started(replica)
-  publisher.hold_trades(messages(["4 0 trade 10 2 more", "5 0 trade 10 2 end"]))
+  publisher.note_event(messages(["4 0 trade 10 2 more", "5 0 trade 10 2 end"]))
   expect publisher.publish(replica)?.trades.size == 2
   expect publisher.publish(replica) is none
 }

@@ -77,6 +77,7 @@ pub fn Replica.apply(edit self, event: [Message]) {
   }
 
   claim if succeeds { @applied == old @applied + event } else { identical(self, old self) }
+  claim if not event.any(part => part.touches_orders()) { identical(@book, old @book) }
 
   updates = event.filter_map(message => update_of(message))
   spec earlier = updates_in(@applied)
