@@ -1,11 +1,5 @@
 # Notes
 
-## Open questions
-- Should `--prompt-trades` send a trade before its event has ended, or while the view is stale? Its
-  ticket says "as soon as it's taken", but that would break rules 2 and 4, which it doesn't loosen.
-  It would also send trades that are dropped without the flag, when a gap cuts their event. So for
-  now those rules win, and such a trade is published as soon as they allow.
-
 ## Rules that must always hold
 1. If I replay the output, then at each publication I have exactly the true best levels and
    quantities, including a deeper level once a better one has emptied.

@@ -290,6 +290,9 @@ messages are taken. The proofs leave out two things:
   messages come together, its first one first, times never fall and nothing is given up on.
 - That runs with and without `--prompt-trades` give the same trades and `stale` lines, in the same
   order, and that a prompt trade gets through a pipe while the input is silent.
+- That a signal gives what the end of the input would, on drawn feeds and in test/stop.py.
+- How soon output is written while the input is busy, in test/delay.py, and that depth costs nothing
+  while no order changes, in test/depth.py.
 
 Three tests run the whole command on a made-up exchange, with and without a wait and prompt trades,
 and compare every publication and `stale` line with that exchange's own book, trades and faults. It
