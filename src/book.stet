@@ -134,6 +134,11 @@ pub fn Book.apply(edit self, updates: [Update]) {
     }
   }
 
+  // Most events have one update, and this saves staging it.
+  if updates is [only] {
+    return @set(only.id, revised(@orders.get(only.id), only.change))
+  }
+
   var staged = Map<OrderId, Order?>()
   for at, update in updates {
     invariant are_allowed(@orders, updates[..at])
