@@ -4,54 +4,40 @@
 1. If I replay the output, then at each publication I have exactly the true best levels and
    quantities, including a deeper level once a better one has emptied.
 2. I never see half of an exchange event.
-3. I get every trade of every whole event, once, on its own line and in order.
-4. Once a missing message is given up on, I'm told that the view is stale, and I get no price until
-   a fresh snapshot has arrived in full.
+3. I get every trade of every whole event, once, on its own line and in order. A feed that's
+   complete and in order, with each session opening on a snapshot, loses none of them, whatever its
+   clock does. On any feed, each trade that's taken is published, counted as unpublished or counted
+   as dropped, exactly once, unless output is cut.
+4. I'm told that the view is stale at the first message that shows a new session, and as soon as a
+   missing message is given up on, which with no wait is at the first message that shows the gap. I
+   then get no price until a fresh snapshot has arrived in full.
 5. I'm sent only what changed, and the changes within a time slice come combined. With
-   `--prompt-trades`, a trade splits its slice.
+   `--prompt-trades`, a trade splits its slice and is never kept back for the slice's end, and I get
+   the same trades in the same order, and the same `stale` lines, as without it.
 6. If my feed raises its session at each restart, then whatever its clock does, no publication mixes
    two sessions' orders and no message is used twice.
-7. I'm told of a new session at the first message that shows it, and of a gap when it's given up on.
-   With no wait, that's at the first message that shows it too.
-8. A feed that's complete and in order, with each session opening on a snapshot, loses no trade of a
-   whole event, whatever its clock does.
-9. If each session's messages come together, its first one first, times never fall as numbers rise,
+7. If each session's messages come together, its first one first, times never fall as numbers rise,
    and nothing is given up on, then reordering and exact copies change nothing on standard output.
-10. While a number is awaited, I get no price or trade from beyond it.
-11. No message waits past `--wait` or `--max-waiting`, and each one that waits is taken exactly
-    once.
-12. With `--prompt-trades`, no trade is kept back just because its slice hasn't ended.
-13. With `--prompt-trades` or without it, I get the same trades in the same order, and the same
-    `stale` lines.
-14. Stopping the program gives me what ending its input there would, unless that takes over five
+8. While a number is awaited, I get no price or trade from beyond it.
+9. No message waits past `--wait` or `--max-waiting`, and each one that waits is taken exactly once.
+10. Stopping the program gives me what ending its input there would, unless that takes over five
     seconds or I press Ctrl-C again.
-15. What's due is never kept back because more input is waiting to be read.
-16. Each trade that's taken is published, counted as unpublished or counted as dropped, exactly
-    once, unless output is cut.
+11. What's due is never kept back because more input is waiting to be read.
 
 ## Other rules
-- A message that comes after it was given up on never mends its gap. Its trade is only counted as
-  an ignored message, and its snapshot isn't fresh.
 - A wait is measured against each arriving message's own time, and not the latest time seen. So one
   wild time can end a wait early, and a clock that goes back makes it longer.
-- A message counts as put back in order when it arrives, even if it's later taken as a `gap`.
 - `--max-waiting` is checked even with no wait, and then has no effect.
 - An ignored message doesn't close a slice, and is never the last message, the last snapshot or the
   latest time that later ones are compared with.
-- An event that's cut by a gap is dropped, with its trades. After a gap or a restart, and at the
-  start of the feed, the first event is whole only if it's a snapshot. No starting number is
-  assumed.
-- If no snapshot comes, the trades that are held while the view is stale are never published.
+- No starting number is assumed, for the feed or for a session.
 - Snapshots and heartbeats take sequence numbers like any other message. A feed with a separate
   recovery channel has to be merged into one stream first.
 - The feed's own clock cuts the slices, so the same input always gives the same output.
 - Slices are cut at multiples of their length, which is a whole number of microseconds. An event
   goes with the slice of its last message. A time that goes backward is accepted.
-- When the view goes stale, the whole events before the fault are published first.
 - Every fault gets a `stale` line, even if the view is stale already.
 - An event that contradicts the book changes no level, but its trades are held like any others.
-- A slice with no trade and no change to the best levels has no publication, unless it ends a stale
-  spell.
 - A snapshot of a live view brings out only the differences.
 - A publication has trades, then bids, then asks, with the best price first. Prices have no trailing
   zeros.
