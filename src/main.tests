@@ -3,6 +3,7 @@ import random
 import tasks
 import unix
 import server/scenarios { CommandResult, becomes_true, run_command, start_command }
+import ./end_to_end/expected { Warnings, expect_run }
 import ./exchange { Notice, Transcript, View }
 
 const small_feed: Str = """
@@ -15,7 +16,7 @@ const small_feed: Str = """
   5 100000000 cancel 1 end
   """
 
-fn with_tool(scene: fn()) {
+pub fn with_tool(scene: fn()) {
   scenarios.run(main, autostart: false, files: [("feed", small_feed)], scene)
 }
 
@@ -42,26 +43,23 @@ test "a byte-order mark is dropped, but only at the start" with scenarios {
 const example_feed: [u8] = embed "../examples/feed.txt"
 
 test "the example in README.md" with scenarios {
-  with_tool(() => {
-    result = run_command("--depth 1 --slice 1us", input: example_feed)
-    expect result.exit_code == 0
-    expect result.stdout.lines() == [
-      "live",
-      "bid 100.25 10",
-      "ask 100.5 20",
-      "publish 4 0",
-      "trade 5 1200 100.25 4",
-      "trade 6 1200 100.25 6",
-      "bid 100.25 0",
-      "bid 100 30",
-      "publish 8 1400",
-      "stale 10 2500 gap",
-      "live",
-      "bid 100 25",
-      "ask 100.5 15",
-      "publish 13 3000",
-    ]
-  })
+  output = [
+    "live",
+    "bid 100.25 10",
+    "ask 100.5 20",
+    "publish 4 0",
+    "trade 5 1200 100.25 4",
+    "trade 6 1200 100.25 6",
+    "bid 100.25 0",
+    "bid 100 30",
+    "publish 8 1400",
+    "stale 10 2500 gap",
+    "live",
+    "bid 100 25",
+    "ask 100.5 15",
+    "publish 13 3000",
+  ]
+  expect_run("--depth 1 --slice 1us", example_feed, output)
 }
 
 test "the depth and the slice can be chosen" with scenarios {
@@ -105,163 +103,127 @@ test "a wrong wait or limit on waiting exits with 2" with scenarios {
 }
 
 test "a line that can't be read is reported, and leaves a gap" with scenarios {
-  with_tool(() => {
-    expect run_command(
-      "",
-      input: "1 0 snapshot end\n2 0 add 1 buy ten 5 end\n3 0 add 2 buy 9 1 end\n",
-    )
-      == CommandResult {
-        exit_code: 1,
-        stdout: "live\npublish 1 0\nstale 3 0 gap\n",
-        stderr: "toplevels: line 2: expected a price, with at most 9 decimal places\n",
-      }
+  input = "1 0 snapshot end\n2 0 add 1 buy ten 5 end\n3 0 add 2 buy 9 1 end\n"
+  expect_run("", input, ["live", "publish 1 0", "stale 3 0 gap"], Warnings {
+    unreadable: [(2, "expected a price, with at most 9 decimal places")],
   })
 }
 
 test "a comment with more text after a CR is an unreadable line" with scenarios {
-  with_tool(() => {
-    problem = "a comment has text after a CR, which doesn't end a line"
-    expect run_command("", input: "# day\r1 0 snapshot end\r2 1 trade 1 1 end\r\n")
-      == CommandResult { exit_code: 1, stderr: "toplevels: line 1: {problem}\n" }
-    expect run_command(
-      "",
-      input: "1 0 snapshot end\n  # note\r2 1 trade 1 1 end\n3 2 snapshot end\n",
-    )
-      == CommandResult {
-        exit_code: 1,
-        stdout: "live\npublish 1 0\nstale 3 2 gap\nlive\npublish 3 2\n",
-        stderr: "toplevels: line 2: {problem}\n",
-      }
+  problem = Text("a comment has text after a CR, which doesn't end a line")
+  whole_feed = "# day\r1 0 snapshot end\r2 1 trade 1 1 end\r\n"
+  expect_run("", whole_feed, [], Warnings { unreadable: [(1, problem)] })
 
-    input = "# day\r\n# twice converted\r \t\r\n1 0 snapshot end\r\n2 1 trade 1 1 end\r\n# done\r"
-    expect run_command("", input: input)
-      == CommandResult { stdout: "live\ntrade 2 1 1 1\npublish 2 1\n" }
-  })
+  one_message = "1 0 snapshot end\n  # note\r2 1 trade 1 1 end\n3 2 snapshot end\n"
+  output = ["live", "publish 1 0", "stale 3 2 gap", "live", "publish 3 2"]
+  expect_run("", one_message, output, Warnings { unreadable: [(2, problem)] })
+
+  harmless = "# day\r\n# twice converted\r \t\r\n1 0 snapshot end\r\n2 1 trade 1 1 end\r\n# done\r"
+  expect_run("", harmless, ["live", "trade 2 1 1 1", "publish 2 1"])
 }
 
 test "what the end of the input leaves unpublished is reported" with scenarios {
-  with_tool(() => {
-    expect run_command("", input: "1 0 snapshot end\n2 0 trade 10 1 more\n") == CommandResult {
-      stdout: "live\npublish 1 0\n",
-      stderr: "toplevels: the input ended inside an event, which wasn't published\n"
-        + "toplevels: trades dropped from incomplete events: 1\n",
-    }
-
-    expect run_command("", input: "1 0 heartbeat end\n2 0 trade 10 1 end\n") == CommandResult {
-      stdout: "stale 1 0 no_snapshot\n",
-      stderr: "toplevels: the input ended while stale, with trades unpublished: 1\n",
-    }
+  unfinished = "1 0 snapshot end\n2 0 trade 10 1 more\n"
+  expect_run("", unfinished, ["live", "publish 1 0"], Warnings {
+    is_inside_event: true,
+    dropped: 1,
   })
+
+  never_live = "1 0 heartbeat end\n2 0 trade 10 1 end\n"
+  expect_run("", never_live, ["stale 1 0 no_snapshot"], Warnings { held: 1 })
 }
 
 test "a message that comes late doesn't mend its gap, and is counted" with scenarios {
-  with_tool(() => {
-    expect run_command("", input: "1 0 snapshot end\n3 0 heartbeat end\n2 0 trade 10 1 end\n")
-      == CommandResult {
-        stdout: "live\npublish 1 0\nstale 3 0 gap\n",
-        stderr: "toplevels: messages ignored as repeated or late: 1\n",
-      }
-  })
+  input = "1 0 snapshot end\n3 0 heartbeat end\n2 0 trade 10 1 end\n"
+  expect_run("", input, ["live", "publish 1 0", "stale 3 0 gap"], Warnings { ignored: 1 })
 }
 
 test "strays of an earlier session are only counted, unless one has the newest time"
     with scenarios {
-  with_tool(() => {
-    input = """
-      1:1 10 snapshot more
-      1:2 10 add 1 buy 10 5 end
-      1:3 12 fill 1 10 1 end
-      2:1 20 snapshot more
-      1:1 10 snapshot more
-      1:2 10 add 1 buy 10 5 end
-      2:2 20 add 7 sell 12 3 end
-      1:3 12 fill 1 10 1 end
-      1:4 13 cancel 1 end
-      2:3 21 fill 7 12 1 end
-      1:5 22 heartbeat end
-      """
+  input = """
+    1:1 10 snapshot more
+    1:2 10 add 1 buy 10 5 end
+    1:3 12 fill 1 10 1 end
+    2:1 20 snapshot more
+    1:1 10 snapshot more
+    1:2 10 add 1 buy 10 5 end
+    2:2 20 add 7 sell 12 3 end
+    1:3 12 fill 1 10 1 end
+    1:4 13 cancel 1 end
+    2:3 21 fill 7 12 1 end
+    1:5 22 heartbeat end
+    """
 
-    result = run_command("--slice 0s", input: input)
-    expect result.exit_code == 0
-    expect result.stdout.lines() == [
-      "live",
-      "bid 10 5",
-      "publish 1:2 10",
-      "trade 1:3 12 10 1",
-      "bid 10 4",
-      "publish 1:3 12",
-      "stale 2:1 20 restart",
-      "live",
-      "ask 12 3",
-      "publish 2:2 20",
-      "trade 2:3 21 12 1",
-      "ask 12 2",
-      "publish 2:3 21",
-      "stale 1:5 22 ambiguous",
-    ]
-    expect result.stderr == "toplevels: messages ignored as repeated or late: 5\n"
-  })
+  output = [
+    "live",
+    "bid 10 5",
+    "publish 1:2 10",
+    "trade 1:3 12 10 1",
+    "bid 10 4",
+    "publish 1:3 12",
+    "stale 2:1 20 restart",
+    "live",
+    "ask 12 3",
+    "publish 2:2 20",
+    "trade 2:3 21 12 1",
+    "ask 12 2",
+    "publish 2:3 21",
+    "stale 1:5 22 ambiguous",
+  ]
+  expect_run("--slice 0s", input, output, Warnings { ignored: 5 })
 }
 
 test "a held trade keeps its own session across a restart" with scenarios {
-  with_tool(() => {
-    input = """
-      1 10 snapshot more
-      0:2 10 add 1 buy 10 5 end
-      3 11 fill 1 10 2 end
-      4 12 fill 1 10 1 more
-      2027010701:5 13 fill 1 10 1 end
-      2027010701:6 14 trade 10 7 end
-      2027010702:1 15 snapshot more
-      2027010702:2 15 add 1 sell 11 4 end
-      """
+  input = """
+    1 10 snapshot more
+    0:2 10 add 1 buy 10 5 end
+    3 11 fill 1 10 2 end
+    4 12 fill 1 10 1 more
+    2027010701:5 13 fill 1 10 1 end
+    2027010701:6 14 trade 10 7 end
+    2027010702:1 15 snapshot more
+    2027010702:2 15 add 1 sell 11 4 end
+    """
 
-    result = run_command("", input: input)
-    expect result.exit_code == 0
-    expect result.stdout.lines() == [
-      "live",
-      "trade 3 11 10 2",
-      "bid 10 3",
-      "publish 3 11",
-      "stale 2027010701:5 13 restart",
-      "stale 2027010702:1 15 restart",
-      "live",
-      "trade 2027010701:6 14 10 7",
-      "ask 11 4",
-      "publish 2027010702:2 15",
-    ]
-    expect result.stderr == "toplevels: trades dropped from incomplete events: 2\n"
-  })
+  output = [
+    "live",
+    "trade 3 11 10 2",
+    "bid 10 3",
+    "publish 3 11",
+    "stale 2027010701:5 13 restart",
+    "stale 2027010702:1 15 restart",
+    "live",
+    "trade 2027010701:6 14 10 7",
+    "ask 11 4",
+    "publish 2027010702:2 15",
+  ]
+  expect_run("", input, output, Warnings { dropped: 2 })
 }
 
 test "a line with a bad session is reported, and starts no session" with scenarios {
-  with_tool(() => {
-    input = """
-      07:1 10 snapshot end
-      :2 11 heartbeat end
-      7: 11 heartbeat end
-      a:2 11 heartbeat end
-      7:2:1 11 heartbeat end
-      -8:2 11 heartbeat end
-      9223372036854775808:2 11 heartbeat end
-      7:2 12 add 1 buy 10 5 end
-      9223372036854775807:1 13 snapshot end
-      """
+  input = """
+    07:1 10 snapshot end
+    :2 11 heartbeat end
+    7: 11 heartbeat end
+    a:2 11 heartbeat end
+    7:2:1 11 heartbeat end
+    -8:2 11 heartbeat end
+    9223372036854775808:2 11 heartbeat end
+    7:2 12 add 1 buy 10 5 end
+    9223372036854775807:1 13 snapshot end
+    """
 
-    result = run_command("--slice 0s", input: input)
-    expect result.exit_code == 1
-    expect result.stdout.lines() == [
-      "live",
-      "publish 7:1 10",
-      "bid 10 5",
-      "publish 7:2 12",
-      "stale 9223372036854775807:1 13 restart",
-      "live",
-      "publish 9223372036854775807:1 13",
-    ]
-    expect result.stderr
-      == List.filled_by(6, at => "toplevels: line {at + 2}: expected a sequence number\n").join("")
-  })
+  output = [
+    "live",
+    "publish 7:1 10",
+    "bid 10 5",
+    "publish 7:2 12",
+    "stale 9223372036854775807:1 13 restart",
+    "live",
+    "publish 9223372036854775807:1 13",
+  ]
+  unreadable = List.filled_by(6, at => (at + 2, Text("expected a sequence number")))
+  expect_run("--slice 0s", input, output, Warnings { unreadable })
 }
 
 test "a live feed is answered as it arrives" with scenarios {
@@ -276,43 +238,10 @@ test "a live feed is answered as it arrives" with scenarios {
   })
 }
 
-// Runs the command, and expects these lines, and these counts on standard error.
-fn expect_run(
-  arguments: Str,
-  input: Str,
-  output: [Str],
-  ignored: Int,
-  late: Int,
-  dropped: Int = 0,
-  is_inside_event: Bool = false,
-) {
-  var stderr = ""
-  if ignored > 0 {
-    stderr.add("toplevels: messages ignored as repeated or late: {ignored}\n")
-  }
-
-  if is_inside_event {
-    stderr.add("toplevels: the input ended inside an event, which wasn't published\n")
-  }
-
-  if late > 0 {
-    stderr.add("toplevels: late messages put back in order: {late}\n")
-  }
-
-  if dropped > 0 {
-    stderr.add("toplevels: trades dropped from incomplete events: {dropped}\n")
-  }
-
-  with_tool(() => {
-    expect run_command(arguments, input: input)
-      == CommandResult { stdout: output.join("\n") + "\n", stderr }
-  })
-}
-
 test "a trade that follows a gap is counted as dropped, and a held one isn't" with scenarios {
   input = "1 0 snapshot end\n3 10 trade 100 4 end\n4 20 trade 100 5 end\n5 30 snapshot end\n"
   output = ["live", "publish 1 0", "stale 3 10 gap", "live", "trade 4 20 100 5", "publish 5 30"]
-  expect_run("", input, output, ignored: 0, late: 0, dropped: 1)
+  expect_run("", input, output, Warnings { dropped: 1 })
 }
 
 test "trades are counted as dropped if a snapshot or the input's end cuts their event"
@@ -338,15 +267,7 @@ test "trades are counted as dropped if a snapshot or the input's end cuts their 
     "bid 100 5",
     "publish 7 30",
   ]
-  expect_run(
-    "--prompt-trades",
-    input,
-    output,
-    ignored: 0,
-    late: 0,
-    dropped: 3,
-    is_inside_event: true,
-  )
+  expect_run("--prompt-trades", input, output, Warnings { is_inside_event: true, dropped: 3 })
 }
 
 test "a copy of a dropped trade isn't counted again" with scenarios {
@@ -360,17 +281,8 @@ test "a copy of a dropped trade isn't counted again" with scenarios {
     6 50 trade 100 6 end
     """
 
-  with_tool(() => {
-    result = run_command("--wait 5ms", input: input)
-    expect result.exit_code == 0
-    expect result.stdout == "live\ntrade 2 10 100 2\npublish 2 10\nstale 5 40 gap\n"
-    expect result.stderr.lines() == [
-      "toplevels: messages ignored as repeated or late: 2",
-      "toplevels: the input ended while stale, with trades unpublished: 1",
-      "toplevels: late messages put back in order: 1",
-      "toplevels: trades dropped from incomplete events: 2",
-    ]
-  })
+  output = ["live", "trade 2 10 100 2", "publish 2 10", "stale 5 40 gap"]
+  expect_run("--wait 5ms", input, output, Warnings { ignored: 2, held: 1, late: 1, dropped: 2 })
 }
 
 test "the feed's start and a restart drop trades, and a contradiction doesn't" with scenarios {
@@ -392,14 +304,14 @@ test "the feed's start and a restart drop trades, and a contradiction doesn't" w
     "trade 1:3 20 100 3",
     "publish 2:1 40",
   ]
-  expect_run("", input, output, ignored: 0, late: 0, dropped: 2)
+  expect_run("", input, output, Warnings { dropped: 2 })
 }
 
 const merged_feed: [u8] = embed "../examples/merged.txt"
 
 test "the example of merged lines in README.md" with scenarios {
   output = ["live", "trade 4 1500000 100 4", "bid 100 6", "ask 100.5 20", "publish 4 1500000"]
-  expect_run("--wait 5ms", merged_feed.utf8_lossy(), output, ignored: 3, late: 1)
+  expect_run("--wait 5ms", merged_feed, output, Warnings { ignored: 3, late: 1 })
 }
 
 test "with a wait, late messages are put back in order" with scenarios {
@@ -416,7 +328,7 @@ test "with a wait, late messages are put back in order" with scenarios {
     "live", "bid 10 5", "bid 9 7", "publish 3 10", "trade 4 20 10 5", "trade 5 20 9 1", "bid 10 0",
     "bid 9 6", "publish 5 20", "ask 11 4", "publish 6 30",
   ]
-  expect_run("--slice 0s --wait 1us", input, output, ignored: 0, late: 3)
+  expect_run("--slice 0s --wait 1us", input, output, Warnings { late: 3 })
 }
 
 test "a missing message is used until it's given up on, and then ignored" with scenarios {
@@ -435,7 +347,7 @@ test "a missing message is used until it's given up on, and then ignored" with s
     "live", "publish 1 0", "trade 2 1500 10 2", "publish 2 1500", "trade 3 100 10 3",
     "publish 3 100", "stale 6 2000 gap", "live", "trade 7 3000 10 7", "publish 8 3100",
   ]
-  expect_run("--slice 0s --wait 1us", input, output, ignored: 1, late: 1)
+  expect_run("--slice 0s --wait 1us", input, output, Warnings { ignored: 1, late: 1 })
 }
 
 test "merged A and B lines read as one feed" with scenarios {
@@ -452,7 +364,7 @@ test "merged A and B lines read as one feed" with scenarios {
     """
 
   output = ["live", "bid 10 6", "publish 3 900", "trade 4 1200 10 2", "bid 10 3", "publish 5 1300"]
-  expect_run("--slice 1us --wait 5us", input, output, ignored: 4, late: 1)
+  expect_run("--slice 1us --wait 5us", input, output, Warnings { ignored: 4, late: 1 })
 }
 
 test "any waiting message's time can end a wait" with scenarios {
@@ -470,7 +382,7 @@ test "any waiting message's time can end a wait" with scenarios {
     "live", "publish 1 0", "stale 3 9000 gap", "stale 5 200 gap", "live", "bid 10 5", "ask 11 4",
     "publish 7 900", "trade 8 1200 11 1", "ask 11 3", "publish 8 1200",
   ]
-  expect_run("--slice 0s --wait 1us", input, output, ignored: 1, late: 1)
+  expect_run("--slice 0s --wait 1us", input, output, Warnings { ignored: 1, late: 1 })
 }
 
 test "only so many messages may wait, and copies don't count" with scenarios {
@@ -491,7 +403,10 @@ test "only so many messages may wait, and copies don't count" with scenarios {
     "stale 6 10 gap", "live", "bid 10 5", "publish 7 10", "trade 8 10 10 1", "bid 10 4",
     "publish 8 10",
   ]
-  expect_run("--slice 0s --wait 1s --max-waiting 2", input, output, ignored: 2, late: 2)
+  expect_run("--slice 0s --wait 1s --max-waiting 2", input, output, Warnings {
+    ignored: 2,
+    late: 2,
+  })
 }
 
 test "a copy that differs from a waiting message is ambiguous, and ends every wait" with scenarios {
@@ -517,7 +432,7 @@ test "a copy that differs from a waiting message is ambiguous, and ends every wa
     "publish 8 14",
     "stale 5 13 ambiguous",
   ]
-  expect_run("--slice 0s --wait 1s", input, output, ignored: 3, late: 0)
+  expect_run("--slice 0s --wait 1s", input, output, Warnings { ignored: 3 })
 }
 
 test "a restart and the end of the input end every wait" with scenarios {
@@ -550,19 +465,15 @@ test "a restart and the end of the input end every wait" with scenarios {
     "bid 20 1",
     "publish 2:6 7",
   ]
-  expect_run("--wait 1s", input, output, ignored: 1, late: 3)
+  expect_run("--wait 1s", input, output, Warnings { ignored: 1, late: 3 })
 }
 
 test "an unreadable line ends no wait, and the count of late messages comes last" with scenarios {
-  with_tool(() => {
-    input = "1 0 snapshot end\n3 0 heartbeat more\n4 9000 heartbeat\n2 0 trade 10 1 end\n"
-    result = run_command("--wait 1us", input: input)
-    expect result.exit_code == 1 and result.stdout == "live\ntrade 2 0 10 1\npublish 2 0\n"
-    expect result.stderr.lines() == [
-      "toplevels: line 3: expected the line to finish with end or more",
-      "toplevels: the input ended inside an event, which wasn't published",
-      "toplevels: late messages put back in order: 1",
-    ]
+  input = "1 0 snapshot end\n3 0 heartbeat more\n4 9000 heartbeat\n2 0 trade 10 1 end\n"
+  expect_run("--wait 1us", input, ["live", "trade 2 0 10 1", "publish 2 0"], Warnings {
+    unreadable: [(3, "expected the line to finish with end or more")],
+    is_inside_event: true,
+    late: 1,
   })
 }
 
@@ -607,21 +518,21 @@ test "with prompt trades, a trade splits its slice" with scenarios {
     "live", "bid 100 10", "bid 99 30", "ask 101 20", "publish 4 0", "trade 6 1100 100 4",
     "bid 100 6", "ask 102 5", "publish 6 1100", "ask 101 12", "publish 8 1300",
   ]
-  expect_run("--prompt-trades --slice 1us", input, split, ignored: 0, late: 0)
+  expect_run("--prompt-trades --slice 1us", input, split)
 
   combined = [
     "live", "bid 100 10", "bid 99 30", "ask 101 20", "publish 4 0", "trade 6 1100 100 4",
     "bid 100 6", "ask 101 12", "ask 102 5", "publish 8 1300",
   ]
-  expect_run("--slice 1us", input, combined, ignored: 0, late: 0)
+  expect_run("--slice 1us", input, combined)
 
   unsliced = [
     "live", "bid 100 10", "bid 99 30", "ask 101 20", "publish 4 0", "ask 102 5", "publish 5 1000",
     "trade 6 1100 100 4", "bid 100 6", "publish 6 1100", "ask 101 15", "publish 7 1200",
     "ask 101 12", "publish 8 1300",
   ]
-  expect_run("--prompt-trades --slice 0s", input, unsliced, ignored: 0, late: 0)
-  expect_run("--slice 0s", input, unsliced, ignored: 0, late: 0)
+  expect_run("--prompt-trades --slice 0s", input, unsliced)
+  expect_run("--slice 0s", input, unsliced)
 }
 
 test "with prompt trades, a slice that ends with nothing new has no further publication"
@@ -645,7 +556,7 @@ test "with prompt trades, a slice that ends with nothing new has no further publ
     "trade 6 1000 100.5 7",
     "publish 6 1000",
   ]
-  expect_run("--prompt-trades --slice 1us", input, output, ignored: 0, late: 0)
+  expect_run("--prompt-trades --slice 1us", input, output)
 }
 
 test "a prompt trade can bring the first publication, and reveal a deeper level" with scenarios {
@@ -660,7 +571,7 @@ test "a prompt trade can bring the first publication, and reveal a deeper level"
     "live", "trade 5 10 100 4", "bid 100 6", "ask 101 20", "publish 5 10", "trade 6 20 100 6",
     "bid 100 0", "bid 99 30", "publish 6 20",
   ]
-  expect_run("--prompt-trades --depth 1", input, output, ignored: 0, late: 0)
+  expect_run("--prompt-trades --depth 1", input, output)
 }
 
 test "what changes after a prompt trade is measured against what was last sent" with scenarios {
@@ -675,7 +586,7 @@ test "what changes after a prompt trade is measured against what was last sent" 
     "live", "bid 100 10", "bid 99 30", "ask 101 20", "publish 4 0", "trade 5 1900 101 5",
     "ask 101 15", "publish 5 1900", "ask 101 20", "publish 6 1999", "bid 99 0", "publish 7 2000",
   ]
-  expect_run("--prompt-trades --slice 1us", input, output, ignored: 0, late: 0)
+  expect_run("--prompt-trades --slice 1us", input, output)
 }
 
 test "a prompt trade that has to wait is published when it's taken" with scenarios {
@@ -691,7 +602,10 @@ test "a prompt trade that has to wait is published when it's taken" with scenari
     "live", "bid 100 10", "bid 99 30", "ask 101 20", "publish 4 0", "trade 6 1100 100 4",
     "bid 100 11", "publish 6 1100", "bid 99 0", "publish 7 1200",
   ]
-  expect_run("--prompt-trades --slice 1us --wait 5ms", input, output, ignored: 1, late: 1)
+  expect_run("--prompt-trades --slice 1us --wait 5ms", input, output, Warnings {
+    ignored: 1,
+    late: 1,
+  })
 }
 
 test "a prompt trade is sent without another line having to arrive" with scenarios {
@@ -783,42 +697,32 @@ fn replay(stdout: Str) -> List<Notice> {
   notices
 }
 
-fn warnings(expected: Transcript) -> List<Text> {
-  var lines =
-    expected.unreadable.map(at => "line {at}: expected the line to finish with end or more")
-  if expected.ignored_count > 0 {
-    lines.push("messages ignored as repeated or late: {expected.ignored_count}")
-  }
+fn warnings_for(transcript: Transcript) -> Warnings {
+  problem = Text("expected the line to finish with end or more")
+  published = transcript.notices.sum(notice => if notice is :published(_, trades, _) {
+    trades.size
+  } else {
+    0
+  })
 
-  if expected.is_inside_event {
-    lines.push("the input ended inside an event, which wasn't published")
+  Warnings {
+    unreadable: transcript.unreadable.map(at => (at, problem)),
+    ignored: transcript.ignored_count,
+    is_inside_event: transcript.is_inside_event,
+    held: transcript.owed_trades.size,
+    late: transcript.late_count,
+    // Each trade that's taken is published, counted as unpublished or counted as dropped.
+    dropped: transcript.taken_trade_count - published - transcript.owed_trades.size,
   }
-
-  if not expected.owed_trades.is_empty() {
-    lines.push("the input ended while stale, with trades unpublished: {expected.owed_trades.size}")
-  }
-
-  if expected.late_count > 0 {
-    lines.push("late messages put back in order: {expected.late_count}")
-  }
-
-  // Each trade that's taken is published, counted as unpublished or counted as dropped.
-  published =
-    expected.notices.sum(notice => if notice is :published(_, trades, _) { trades.size } else { 0 })
-  dropped = expected.taken_trade_count - published - expected.owed_trades.size
-  if dropped != 0 {
-    lines.push("trades dropped from incomplete events: {dropped}")
-  }
-
-  lines.map(line => "toplevels: {line}")
 }
 
-fn expect_transcript(arguments: Str, expected: Transcript) {
+fn expect_transcript(arguments: Str, transcript: Transcript) {
+  warnings = warnings_for(transcript)
   with_tool(() => {
-    result = run_command(arguments, input: expected.lines.join("\n"))
-    expect result.exit_code == if expected.unreadable.is_empty() { 0 } else { 1 }
-    expect result.stderr.lines().map(line => Text(line)) == warnings(expected)
-    expect replay(result.stdout) == expected.notices
+    result = run_command(arguments, input: transcript.lines.join("\n"))
+    expect result.exit_code == warnings.exit_code()
+    expect result.stderr == warnings.stderr()
+    expect replay(result.stdout) == transcript.notices
   })
 }
 
