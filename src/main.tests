@@ -803,32 +803,42 @@ test "a signal gives what ending the input after the last whole line would" (
   })
 }
 
-// The lines of one session, which is numbered by the price of all its orders, and whose times come
-// after those of lower prices. The true view after each line goes in `truth`.
-fn numbering(price: Int, edit rng: random.Rng, edit truth: Map<Text, View>) -> List<Text> {
-  var lines = List<Text>(), view = View()
-  for sequence in 1..=12 {
-    stamp = "{price}:{sequence} {price * 100 + sequence}"
-    if sequence is 1 | 11 or (sequence < 11 and rng.below(4) == 0) {
-      view.clear()
-      lines.push("{stamp} snapshot more")
-    } else {
-      view.increment("bid {price}")
-      lines.push("{stamp} add {price * 100 + sequence} buy {price} 1 end")
-    }
+// A feed's lines, the true view after each of its events, and the trades of those events.
+type Truth { lines: List<Text> = [], views: Map<Text, View> = Map(), trades: List<Text> = [] }
 
-    truth["publish {stamp}"] = view
+fn Truth.add_message(edit self, stamp: Str, body: Str, ends_event: Bool, view: View) {
+  @lines.push("{stamp} {body} {if ends_event { "end" } else { "more" }}")
+  if ends_event { @views["publish {stamp}"] = view }
+}
+
+// Each session has 12 messages, opens and closes with a snapshot, and has its orders at a price of
+// its own. Times always rise.
+fn two_sessions(edit rng: random.Rng) -> Truth {
+  var truth = Truth {}, view = View()
+  for session in 1..=2 {
+    for sequence in 1..=12 {
+      stamp = "{session}:{sequence} {session * 100 + sequence}"
+      if sequence is 1 | 11 or (sequence < 11 and rng.below(4) == 0) {
+        view.clear()
+        truth.add_message(stamp, "snapshot", ends_event: false, view)
+      } else {
+        view.increment("bid {session}")
+        body = "add {session * 100 + sequence} buy {session} 1"
+        truth.add_message(stamp, body, ends_event: true, view)
+      }
+    }
   }
 
-  lines
+  truth
 }
 
 test "every publication is true, whichever old messages arrive after a restart" (seed: Int)
     with scenarios {
-  var rng = random.new(seed), truth = Map<Text, View>()
-  earlier = numbering(1, edit rng, edit truth)
+  var rng = random.new(seed)
+  truth = two_sessions(edit rng)
+  earlier = truth.lines[..12]
   var lines = copy earlier[..1 + rng.below(earlier.size)]
-  for at, line in numbering(2, edit rng, edit truth) {
+  for at, line in truth.lines[12..] {
     lines.push(line)
     while at < 10 and rng.below(2) == 0 { lines.push(earlier[rng.below(earlier.size)]) }
   }
@@ -836,16 +846,14 @@ test "every publication is true, whichever old messages arrive after a restart" 
   with_tool(() => {
     notices = replay(run_command("--slice 0s", input: lines.join("\n")).stdout)
     for notice in notices {
-      if notice is :published(line, _, view) { expect view == truth[line] }
+      if notice is :published(line, _, view) { expect view == truth.views[line] }
     }
 
     // No stray comes during the last snapshot, so that one brings the book back.
-    expect notices.last() is some(:published(_, _, view)) and view == truth["publish 2:12 212"]
+    expect notices.last() is some(:published(_, _, view))
+      and view == truth.views["publish 2:12 212"]
   })
 }
-
-// A feed's lines, the true view after each of its events, and the trades of those events.
-type Truth { lines: List<Text> = [], views: Map<Text, View> = Map(), trades: List<Text> = [] }
 
 // The sessions' numbers and times are few, and so overlap. Each opens on a snapshot, has its orders
 // at a price of its own, and may stop inside an event.
@@ -869,11 +877,8 @@ fn three_sessions(edit rng: random.Rng, can_time_fall: Bool = true) -> Truth {
       }
 
       ends_event = rng.below(3) > 0
-      truth.lines.push("{stamp} {body} {if ends_event { "end" } else { "more" }}")
-      if ends_event {
-        truth.views["publish {stamp}"] = view
-        truth.trades.append(replace(edit trades, []))
-      }
+      truth.add_message(stamp, body, ends_event, view)
+      if ends_event { truth.trades.append(replace(edit trades, [])) }
     }
   }
 
