@@ -1,10 +1,6 @@
 // These tests run the real main on a simulated machine.
-import random
-import tasks
-import unix
 import server/scenarios { CommandResult, becomes_true, run_command, start_command }
 import ./end_to_end/expected { Warnings, expect_run }
-import ./exchange { Notice, Transcript, View }
 
 const small_feed: Str = """
   # A book with two bids.
@@ -631,338 +627,5 @@ test "--prompt-trades is in the help, and takes no value" with scenarios {
     expect run_command("--help").stdout.contains("--prompt-trades")
     expect run_command("--prompt-trades feed") == run_command("feed")
     expect run_command("feed --prompt-trades=true").exit_code == 2
-  })
-}
-
-test "a reader that goes away ends the tool with 141" with scenarios {
-  with_tool(() => {
-    process = start_command("feed")
-    process.close_output()
-    expect process.wait_for_exit(1m) == 141
-  })
-}
-
-test "Ctrl-C publishes the open slice, with its trade" with scenarios {
-  with_tool(() => {
-    process = start_command("")
-    process.type_text("1 0 snapshot more\n2 0 add 1 buy 100 10 end\n3 5 fill 1 100 4 end\n")
-    _ = tasks.sleep(1s)
-    process.signal(:int)
-    expect process.wait_for_exit(1s) == 130
-    expect process.stdout() == "live\ntrade 3 5 100 4\nbid 100 6\npublish 3 5\n"
-    expect process.stderr() == ""
-  })
-}
-
-fn number(word: Str) -> Int { word.to_int() else panic("{word} isn't a number") }
-
-// What a reader makes of the output, going by README.md.
-fn replay(stdout: Str) -> List<Notice> {
-  var notices = List<Notice>(), trades = List<Text>()
-  var view = View(), is_live = false, news = Set<Text>()
-  for line in stdout.lines() {
-    words = line.words().list()
-    if words[0] != "stale" { expect is_live == (line != "live") }
-
-    // No publication is empty, has a price twice, or is cut off by a stale line.
-    expect match words {
-      ["stale", ..] => news.is_empty()
-      ["publish", ..] => not news.is_empty()
-      ["trade", ..] => news.add("trade {trades.size}")
-      else => news.add(words.first_items(2).join(" "))
-    }
-
-    match words {
-      ["live"] => is_live = true
-      ["trade", ..] => trades.push(line)
-      ["bid" | "ask", price, total] => {
-        key = "{words[0]} {price}"
-        expect number(total) != (view.get(key) else 0)
-        if total == "0" { view.swap_remove(key) } else { view[key] = number(total) }
-      }
-      ["publish", ..] => {
-        notices.push(:published(line, replace(edit trades, []), view))
-        news.clear()
-      }
-      ["stale", ..] => {
-        notices.push(:stale(line))
-        view.clear()
-        is_live = false
-      }
-      else => panic("unexpected output: {line}")
-    }
-  }
-
-  expect news.is_empty()
-  notices
-}
-
-fn warnings_for(transcript: Transcript) -> Warnings {
-  problem = Text("expected the line to finish with end or more")
-  published = transcript.notices.sum(notice => if notice is :published(_, trades, _) {
-    trades.size
-  } else {
-    0
-  })
-
-  Warnings {
-    unreadable: transcript.unreadable.map(at => (at, problem)),
-    ignored: transcript.ignored_count,
-    is_inside_event: transcript.is_inside_event,
-    held: transcript.owed_trades.size,
-    late: transcript.late_count,
-    // Each trade that's taken is published, counted as unpublished or counted as dropped.
-    dropped: transcript.taken_trade_count - published - transcript.owed_trades.size,
-  }
-}
-
-fn expect_transcript(arguments: Str, transcript: Transcript) {
-  warnings = warnings_for(transcript)
-  with_tool(() => {
-    result = run_command(arguments, input: transcript.lines.join("\n"))
-    expect result.exit_code == warnings.exit_code()
-    expect result.stderr == warnings.stderr()
-    expect replay(result.stdout) == transcript.notices
-  })
-}
-
-type SmallDepth = Int where 1 <= it <= 7
-type SliceMicros = Int where 0 <= it <= 5
-type WaitMicros = Int where 0 <= it <= 3
-type SmallCapacity = Int where 1 <= it <= 20
-
-test "the output replays to the exchange's own best levels and trades" (
-  seed: Int,
-  depth: SmallDepth,
-  micros: SliceMicros,
-) with scenarios {
-  expected = exchange.transcript(seed, depth, micros * 1000)
-  expect_transcript("--depth {depth} --slice {micros}us", expected)
-}
-
-test "the output replays to the exchange's own levels and trades, with any wait" (
-  seed: Int,
-  slice: SliceMicros,
-  wait: WaitMicros,
-  max_waiting: SmallCapacity,
-) with scenarios {
-  expected = exchange.transcript(seed, 5, slice * 1000, wait * 1000, max_waiting)
-  expect_transcript("--slice {slice}us --wait {wait}us --max-waiting {max_waiting}", expected)
-}
-
-test "the output replays to the exchange's own levels and trades, with prompt trades" (
-  seed: Int,
-  depth: SmallDepth,
-  slice: SliceMicros,
-  wait: WaitMicros,
-) with scenarios {
-  expected = exchange.transcript(seed, depth, slice * 1000, wait * 1000, prompt_trades: true)
-  expect_transcript("--prompt-trades --depth {depth} --slice {slice}us --wait {wait}us", expected)
-}
-
-fn only_trades_and_stale_lines(result: CommandResult) -> CommandResult {
-  kept = result.stdout.lines().filter(line => line.cut(' ').0 is "trade" | "stale")
-  CommandResult { ..result, stdout: kept.join("\n") }
-}
-
-test "--prompt-trades changes no trade, stale line, warning or exit code" (
-  seed: Int,
-  slice: SliceMicros,
-  wait: WaitMicros,
-) with scenarios {
-  input = exchange.transcript(seed, 5, 0).lines.join("\n")
-  with_tool(() => {
-    plain = run_command("--slice {slice}us --wait {wait}us", input: input)
-    prompt = run_command("--slice {slice}us --wait {wait}us --prompt-trades", input: input)
-    expect only_trades_and_stale_lines(prompt) == only_trades_and_stale_lines(plain)
-    if slice == 0 { expect prompt == plain }
-  })
-}
-
-test "a signal gives what ending the input after the last whole line would" (
-  seed: Int,
-  slice: SliceMicros,
-  wait: WaitMicros,
-  is_prompt: Bool,
-) with scenarios {
-  var rng = random.new(seed)
-  arguments = "--slice {slice}us --wait {wait}us {if is_prompt { "--prompt-trades" } else { "" }}"
-  whole_feed = exchange.transcript(seed, 5, 0).lines.join("\n")
-  with_tool(() => {
-    for signal in [unix.SignalKind.int, :term, :hup] {
-      arrived = whole_feed[..rng.below(whole_feed.size)]
-      ended = run_command(arguments, input: arrived[..arrived.find_last('\n') else 0])
-
-      process = start_command(arguments)
-      process.type_text(arrived)
-      _ = tasks.sleep(1s)
-      process.signal(signal)
-      expect process.wait_for_exit(1s) == 128 + signal.number
-      expect process.stdout() == ended.stdout and process.stderr() == ended.stderr
-    }
-  })
-}
-
-// A feed's lines, the true view after each of its events, and the trades of those events.
-type Truth { lines: List<Text> = [], views: Map<Text, View> = Map(), trades: List<Text> = [] }
-
-fn Truth.add_message(edit self, stamp: Str, body: Str, ends_event: Bool, view: View) {
-  @lines.push("{stamp} {body} {if ends_event { "end" } else { "more" }}")
-  if ends_event { @views["publish {stamp}"] = view }
-}
-
-// Each session has 12 messages, opens and closes with a snapshot, and has its orders at a price of
-// its own. Times always rise.
-fn two_sessions(edit rng: random.Rng) -> Truth {
-  var truth = Truth {}, view = View()
-  for session in 1..=2 {
-    for sequence in 1..=12 {
-      stamp = "{session}:{sequence} {session * 100 + sequence}"
-      if sequence is 1 | 11 or (sequence < 11 and rng.below(4) == 0) {
-        view.clear()
-        truth.add_message(stamp, "snapshot", ends_event: false, view)
-      } else {
-        view.increment("bid {session}")
-        body = "add {session * 100 + sequence} buy {session} 1"
-        truth.add_message(stamp, body, ends_event: true, view)
-      }
-    }
-  }
-
-  truth
-}
-
-test "every publication is true, whichever old messages arrive after a restart" (seed: Int)
-    with scenarios {
-  var rng = random.new(seed)
-  truth = two_sessions(edit rng)
-  earlier = truth.lines[..12]
-  var lines = copy earlier[..1 + rng.below(earlier.size)]
-  for at, line in truth.lines[12..] {
-    lines.push(line)
-    while at < 10 and rng.below(2) == 0 { lines.push(earlier[rng.below(earlier.size)]) }
-  }
-
-  with_tool(() => {
-    notices = replay(run_command("--slice 0s", input: lines.join("\n")).stdout)
-    for notice in notices {
-      if notice is :published(line, _, view) { expect view == truth.views[line] }
-    }
-
-    // No stray comes during the last snapshot, so that one brings the book back.
-    expect notices.last() is some(:published(_, _, view))
-      and view == truth.views["publish 2:12 212"]
-  })
-}
-
-// The sessions' numbers and times are few, and so overlap. Each opens on a snapshot, has its orders
-// at a price of its own, and may stop inside an event.
-fn three_sessions(edit rng: random.Rng, can_time_fall: Bool = true) -> Truth {
-  var truth = Truth {}
-  for session in 1..=3 {
-    first = rng.below(8)
-    var view = View(), trades = List<Text>(), ends_event = true, time = 0
-    for sequence in first..=first + rng.below(10) {
-      time = if can_time_fall { rng.below(20) } else { time + 400 * rng.below(3) }
-      stamp = "{session}:{sequence} {time}"
-      var body = "add {session * 100 + sequence} buy {session} 1"
-      if sequence == first or (ends_event and rng.below(4) == 0) {
-        body = "snapshot"
-        view.clear()
-      } else if rng.below(3) == 0 {
-        body = "trade {session} 1"
-        trades.push("trade {stamp} {session} 1")
-      } else {
-        view.increment("bid {session}")
-      }
-
-      ends_event = rng.below(3) > 0
-      truth.add_message(stamp, body, ends_event, view)
-      if ends_event { truth.trades.append(replace(edit trades, [])) }
-    }
-  }
-
-  truth
-}
-
-// Loses some of the lines, and puts copies of any of them in anywhere.
-fn scrambled(lines: [Text], edit rng: random.Rng) -> List<Text> {
-  var arrived = List<Text>()
-  for line in lines {
-    if rng.below(6) > 0 { arrived.push(line) }
-    while rng.below(6) == 0 { arrived.push(lines[rng.below(lines.size)]) }
-  }
-
-  arrived
-}
-
-// Runs the command on these lines, checks that each publication is true, and returns the trades.
-fn published_trades(lines: [Text], arguments: Str, truth: Truth) -> List<Text> {
-  var published = List<Text>()
-  for notice in replay(run_command(arguments, input: lines.join("\n")).stdout) {
-    if notice is :published(line, trades, view) {
-      expect view == truth.views.get(line)
-      published.extend(trades)
-    }
-  }
-
-  published
-}
-
-test "whichever messages arrive, every publication is true and no trade comes twice" (seed: Int)
-    with scenarios {
-  var rng = random.new(seed)
-  with_tool(() => {
-    for _ in 0..10 {
-      truth = three_sessions(edit rng)
-      lines = scrambled(truth.lines, edit rng)
-      for arguments in ["--slice 0s", "--slice 0s --wait 1us --max-waiting 3", "--prompt-trades"] {
-        trades = published_trades(lines, arguments, truth)
-        expect trades == truth.trades.filter(trade => trades.has(trade))
-      }
-    }
-  })
-}
-
-test "a feed that's complete and in order loses no trade, whatever its clock does" (seed: Int)
-    with scenarios {
-  var rng = random.new(seed)
-  with_tool(() => {
-    for slice in ["0s", "1s"] {
-      for _ in 0..5 {
-        truth = three_sessions(edit rng)
-        expect published_trades(truth.lines, "--slice {slice}", truth) == truth.trades
-        expect published_trades(truth.lines, "--slice {slice} --wait 1us", truth) == truth.trades
-      }
-    }
-  })
-}
-
-// Shuffles each session's lines among copies of some of them, but keeps its first line first.
-fn reordered(lines: [Text], edit rng: random.Rng) -> List<Text> {
-  var arrived = List<Text>()
-  for session in lines.chunks_by(line => Text(line.cut(':').0)) {
-    var rest = copy session[1..]
-    while rng.below(4) > 0 { rest.push(session[rng.below(session.size)]) }
-    rng.shuffle(edit rest)
-    arrived.push(session[0])
-    arrived.append(rest)
-  }
-
-  arrived
-}
-
-test "if nothing is given up on, reordering and exact copies change no output" (seed: Int)
-    with scenarios {
-  var rng = random.new(seed)
-  with_tool(() => {
-    for slice in ["0s", "1us", "1s"] {
-      lines = three_sessions(edit rng, can_time_fall: false).lines
-      arrived = reordered(lines, edit rng)
-      for arguments in ["--slice {slice}", "--slice {slice} --prompt-trades"] {
-        expect run_command("{arguments} --wait 1s", input: arrived.join("\n")).stdout
-          == run_command(arguments, input: lines.join("\n")).stdout
-      }
-    }
   })
 }

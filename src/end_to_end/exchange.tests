@@ -2,6 +2,10 @@
 // It's written from the spec, and shares no code with the program.
 import random
 
+// Slices and waits that suit the pace of this exchange's clock.
+pub type SliceMicros = Int where 0 <= it <= 5
+pub type WaitMicros = Int where 0 <= it <= 3
+
 // Each side's totals by price, under keys such as "bid 3".
 pub type View = Map<Text, Int>
 
