@@ -1,6 +1,6 @@
 // These tests run the real main on a simulated machine. They cover where its input comes from, and
 // its options. The rest of the command's tests are in end_to_end/, with a file for each subject.
-import server/scenarios { CommandResult, becomes_true, run_command, start_command }
+import server/scenarios { CommandResult, becomes_true, run_command, start_command, write_file }
 
 const small_feed: Str = """
   # A book with two bids.
@@ -34,6 +34,26 @@ test "a byte-order mark is dropped, but only at the start" with scenarios {
   with_tool(() => {
     expect run_command("", input: "\u{feff}{small_feed}") == run_command("feed")
     expect run_command("", input: "\n\u{feff}{small_feed}").exit_code == 1
+  })
+}
+
+test "a file may have a byte-order mark, tabs and no final newline" with scenarios {
+  day = """
+    \u{feff}1 0 snapshot more
+    2 0 add 1 sell 101 5 more
+    3\t0\tadd 2 sell 102 7 end
+    4 1000000 amend 1 103 5 end
+    5 1999999 cancel 2 end
+    6 2000000 add 2 sell 103 1 end
+    """
+
+  with_tool(() => {
+    write_file("day.txt", day)
+    expect run_command("day.txt -d 1 -s 1ms") == CommandResult {
+      stdout: "live\nask 101 5\npublish 3 0\n"
+        + "ask 101 0\nask 103 5\npublish 5 1999999\n"
+        + "ask 103 6\npublish 6 2000000\n",
+    }
   })
 }
 
@@ -74,8 +94,13 @@ test "a wrong option or a missing file exits with 2" with scenarios {
       expect result.exit_code == 2 and result.stdout == ""
     }
 
-    expect run_command("x")
-      == CommandResult { exit_code: 2, stderr: "toplevels: \"x\": no such file or folder\n" }
+    // Standard input never stands in for a file that's missing.
+    for input in ["", "1 0 snapshot end\n"] {
+      expect run_command("missing.txt", input: input) == CommandResult {
+        exit_code: 2,
+        stderr: "toplevels: \"missing.txt\": no such file or folder\n",
+      }
+    }
   })
 }
 

@@ -63,3 +63,42 @@ test "a held trade keeps its own session across a restart" with scenarios {
   ]
   expect_run("", input, output, Warnings { dropped: 2 })
 }
+
+test "an overfill or a duplicate order makes the view stale until a sound snapshot" with scenarios {
+  input = """
+    1 0 snapshot more
+    2 0 add 1 buy 10 5 end
+    3 1 fill 1 10 6 end
+    4 2 snapshot more
+    5 2 add 1 buy 10 1 more
+    6 2 add 1 buy 9 1 end
+    7 3 snapshot more
+    8 3 add 1 buy 9 1 end
+    """
+
+  output = [
+    "live",
+    "bid 10 5",
+    "publish 2 0",
+    "stale 3 1 overfill",
+    "stale 6 2 duplicate_order",
+    "live",
+    "trade 3 1 10 6",
+    "bid 9 1",
+    "publish 8 3",
+  ]
+  expect_run("--slice 0s", input, output)
+}
+
+test "one number that's too high shuts out the feed until that passes it" with scenarios {
+  input = "1 0 snapshot end\n23 10 heartbeat end\n4 20 snapshot end\n24 30 snapshot end\n"
+  output = [
+    "live",
+    "publish 1 0",
+    "stale 23 10 gap",
+    "stale 4 20 ambiguous",
+    "live",
+    "publish 24 30",
+  ]
+  expect_run("", input, output, Warnings { ignored: 1 })
+}

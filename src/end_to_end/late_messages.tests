@@ -129,6 +129,18 @@ test "a copy that differs from a waiting message is ambiguous, and ends every wa
   expect_run("--slice 0s --wait 1s", input, output, Warnings { ignored: 3 })
 }
 
+test "the first of two copies that differ is believed, once a later message has been taken"
+    with scenarios {
+  input = """
+    1 0 snapshot end
+    2 1 add 1 buy 10 5 end
+    3 2 heartbeat end
+    2 1 add 1 buy 100 5 end
+    """
+
+  expect_run("--wait 5ms", input, ["live", "bid 10 5", "publish 3 2"], Warnings { ignored: 1 })
+}
+
 test "a restart and the end of the input end every wait" with scenarios {
   input = """
     1:1 10 snapshot more
