@@ -1,20 +1,15 @@
-import ./helpers { message, text_of }
+import ./helpers { after_steps, message, on_one_line }
+import ./sequencer { Limits, Sequencer }
 
-// Returns what each line brings out, and then what the end of the input does.
-fn replies(slice: Duration, lines: [Str], prompt_trades: Bool) -> List<Text> {
-  var filter = Filter.new(2, slice, prompt_trades)
-  lines.map(line => text_of(filter.accept(message(line)))) + [text_of(filter.finish())]
-}
-
-// Each step has a line of input, and what it should bring out.
+// The sequencer has no wait, so each message reaches the filter as it arrives.
 fn expect_steps(
   slice: Duration,
   steps: [(Str, Str)],
   at_end: Str = "",
   prompt_trades: Bool = false,
 ) {
-  expect replies(slice, steps.map(step => step.0), prompt_trades)
-    == steps.map(step => Text(step.1)) + [Text(at_end)]
+  filter = Filter.new(2, slice, prompt_trades)
+  _ = after_steps(Sequencer.new(filter, Limits { wait: 0s, max_waiting: 1 }), steps, at_end)
 }
 
 test "with no slice, each event is published as it ends" {
@@ -351,8 +346,8 @@ test "a restart that doesn't raise the session is never followed" {
 test "a message that's ignored is counted, and is ambiguous just if the caller says so" {
   var filter = Filter.new(2, 1s)
   _ = filter.accept(message("1 10 snapshot end"))
-  expect text_of(filter.ignore(Stamp { sequence: 3, time: 11 }, false)) == ""
-  expect text_of(filter.ignore(Stamp { sequence: 0, time: 9 }, true))
+  expect on_one_line(filter.ignore(Stamp { sequence: 3, time: 11 }, false)) == ""
+  expect on_one_line(filter.ignore(Stamp { sequence: 0, time: 9 }, true))
     == "live; publish 1 10; stale 0 9 ambiguous"
   expect filter.repeat_count == 2
 }

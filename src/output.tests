@@ -1,10 +1,6 @@
-const stamp = Stamp { sequence: 9, time: 1500 }
+import ./helpers { text_of }
 
-fn text_of(output: Output) -> Text {
-  var text = ""
-  output.write(edit text)
-  text
-}
+const stamp = Stamp { sequence: 9, time: 1500 }
 
 test "a publication has its trades, then its levels, then a closing line" {
   publication = Publication {
@@ -15,13 +11,13 @@ test "a publication has its trades, then its levels, then a closing line" {
     asks: [Level { price: 10.5, total: 0 }, Level { price: 11, total: 2 }],
   }
 
-  expect text_of(:publication(publication))
+  expect text_of([:publication(publication)])
     == "live\ntrade 8 1400 10.5 3\nbid 10 7\nask 10.5 0\nask 11 2\npublish 9 1500\n"
 }
 
 test "a stale line gives its reason" {
-  expect text_of(:stale(stamp, :broken(:gap))) == "stale 9 1500 gap\n"
-  expect text_of(:stale(stamp, :conflict(:overfill))) == "stale 9 1500 overfill\n"
+  expect text_of([:stale(stamp, :broken(:gap))]) == "stale 9 1500 gap\n"
+  expect text_of([:stale(stamp, :conflict(:overfill))]) == "stale 9 1500 overfill\n"
 }
 
 test "each line gives its own message's session" {
@@ -38,9 +34,9 @@ test "each line gives its own message's session" {
     asks: [],
   }
 
-  expect text_of(:publication(publication))
+  expect text_of([:publication(publication)])
     == "trade 9 1500 1 3\ntrade 7:9 1500 1 3\npublish 2027010702:9 1500\n"
-  expect text_of(:stale(later, :broken(:restart))) == "stale 2027010702:9 1500 restart\n"
+  expect text_of([:stale(later, :broken(:restart))]) == "stale 2027010702:9 1500 restart\n"
 }
 
 test "a price has no trailing zeros" {

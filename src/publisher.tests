@@ -1,8 +1,4 @@
-import ./helpers { messages }
-
-fn two_bids() -> Replica {
-  Replica.of(messages(["1 0 snapshot more", "2 0 add 1 buy 10 5 more", "3 0 add 2 buy 9 1 end"]))
-}
+import ./helpers { messages, two_bids }
 
 // Returns a publisher of the best level, which has sent its first publication.
 fn started(replica: Replica) -> Publisher {

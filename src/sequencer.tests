@@ -1,20 +1,11 @@
-import ./helpers { message, text_of }
+import ./helpers { after_steps }
 
-// Each step has a line of input, and what it should bring out. Returns the sequencer at the end.
-fn after_steps(limits: Limits, steps: [(Str, Str)], at_end: Str = "") -> Sequencer {
-  var sequencer = Sequencer.new(Filter.new(2, 0s), limits)
-  for (line, reply) in steps {
-    expect (line, text_of(sequencer.accept(message(line)))) == (line, Text(reply))
-  }
-
-  expect text_of(sequencer.finish()) == at_end
-  sequencer
+fn with_wait(wait: Duration, max_waiting: Capacity = 9) -> Sequencer {
+  Sequencer.new(Filter.new(2, 0s), Limits { wait, max_waiting })
 }
 
-const one_microsecond = Limits { wait: 1us, max_waiting: 9 }
-
 test "a late message brings out those that follow on from it, whatever its own time" {
-  sequencer = after_steps(one_microsecond, [
+  sequencer = after_steps(with_wait(1us), [
     ("1 0 snapshot end", "live; publish 1 0"),
     ("4 0 add 2 buy 9 1 end", ""),
     ("3 999 add 1 buy 10 5 more", ""),
@@ -24,7 +15,7 @@ test "a late message brings out those that follow on from it, whatever its own t
 }
 
 test "a wait ends just at its length, and messages beyond a further gap keep waiting" {
-  sequencer = after_steps(one_microsecond, [
+  sequencer = after_steps(with_wait(1us), [
     ("1 0 snapshot end", "live; publish 1 0"),
     ("3 100 heartbeat end", ""),
     ("4 1099 heartbeat end", ""),
@@ -37,7 +28,7 @@ test "a wait ends just at its length, and messages beyond a further gap keep wai
 
 test "a wait is measured from any waiting message's time to the arriving one's" {
   _ = after_steps(
-    one_microsecond,
+    with_wait(1us),
     [
       ("1 0 snapshot end", "live; publish 1 0"),
       ("3 9000 heartbeat end", ""),
@@ -49,7 +40,7 @@ test "a wait is measured from any waiting message's time to the arriving one's" 
 }
 
 test "the lowest message is taken when one too many wait, even if it has just arrived" {
-  sequencer = after_steps(Limits { wait: 1s, max_waiting: 1 }, [
+  sequencer = after_steps(with_wait(1s, max_waiting: 1), [
     ("1 0 snapshot end", "live; publish 1 0"),
     ("6 0 snapshot end", ""),
     ("2 0 heartbeat end", ""),
@@ -60,7 +51,7 @@ test "the lowest message is taken when one too many wait, even if it has just ar
 }
 
 test "a copy of a taken or a waiting message is counted, and ends no wait" {
-  sequencer = after_steps(one_microsecond, [
+  sequencer = after_steps(with_wait(1us), [
     ("1 9000 snapshot end", "live; publish 1 9000"),
     ("4 9000 heartbeat end", ""),
     ("3 0 heartbeat end", ""),
@@ -73,7 +64,7 @@ test "a copy of a taken or a waiting message is counted, and ends no wait" {
 }
 
 test "a stray is judged against the messages that were taken when it arrived" {
-  _ = after_steps(one_microsecond, [
+  _ = after_steps(with_wait(1us), [
     ("2:1 10 snapshot end", "live; publish 2:1 10"),
     ("2:3 20 heartbeat end", ""),
     ("1:3 10 cancel 1 end", ""),
@@ -82,7 +73,7 @@ test "a stray is judged against the messages that were taken when it arrived" {
 }
 
 test "a restart ends every wait, and neither it nor the feed's first message waits" {
-  sequencer = after_steps(one_microsecond, [
+  sequencer = after_steps(with_wait(1us), [
     ("5 0 heartbeat end", "stale 5 0 no_snapshot"),
     ("4 0 snapshot end", ""),
     ("9 0 heartbeat end", ""),
@@ -96,7 +87,7 @@ test "a restart ends every wait, and neither it nor the feed's first message wai
 test "the highest numbers and times don't overflow, and nor does the longest wait" {
   most = Int.max_value()
   _ = after_steps(
-    Limits { wait: Duration.from_seconds(most), max_waiting: most },
+    with_wait(Duration.from_seconds(most), max_waiting: most),
     [
       ("0 0 snapshot end", "live; publish 0 0"),
       ("2 0 heartbeat end", ""),
