@@ -8,6 +8,8 @@ import os
 import subprocess
 import time
 
+from sources import SOURCES
+
 LIMIT_MS = 10
 
 
@@ -67,7 +69,6 @@ TRADE = "1 0 snapshot more\n2 0 add 1 buy 100 10 end\n3 5 fill 1 100 4 end\n"
 def busy_input():
     """What's due is followed by a million lines, or by a single huge one."""
     startup = startup_ms()
-    sources = [("feed", False), ("-", False), ("-", True), ("/dev/stdin", True)]
     for rest in [lines(4, 1_000_000, churn), "#" * 100_000_000]:
         for kind, opening, options in [
             ("a trade", TRADE, "--prompt-trades"),
@@ -76,13 +77,9 @@ def busy_input():
         ]:
             with open("feed", "w") as feed:
                 feed.write(opening + rest)
-            for name, is_piped in sources:
-                with (
-                    open("feed") as file,
-                    subprocess.Popen(["cat", "feed"], stdout=subprocess.PIPE) as cat,
-                    Tool(f"{name} --depth 1 {options}", cat.stdout if is_piped else file) as tool,
-                ):
-                    source = f"{'a pipe' if is_piped else 'a file'} as {name}"
+            for source in SOURCES:
+                arguments = f"{source.argument} --depth 1 {options}"
+                with source.stdin() as stdin, Tool(arguments, stdin) as tool:
                     expect_prompt(f"{kind} from {source}", tool.cpu_ms_once_stalled() - startup)
 
 

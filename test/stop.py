@@ -7,6 +7,8 @@ import time
 from signal import SIGCONT, SIGHUP, SIGINT, SIGPIPE, SIGSTOP, SIGTERM
 from subprocess import PIPE
 
+from sources import SOURCES
+
 PROGRAM = os.environ["PROGRAM"]
 
 
@@ -65,9 +67,9 @@ def busy_input():
     with open("feed", "wb") as feed:
         feed.writelines(lines)
     for signal in [SIGINT, SIGTERM, SIGHUP]:
-        for name, is_piped in [("feed", False), ("-", False), ("-", True), ("/dev/stdin", True)]:
-            with open("feed") as file, subprocess.Popen(["cat", "feed"], stdout=PIPE) as cat:
-                tool = start(name, "--slice", "10us", stdin=cat.stdout if is_piped else file)
+        for source in SOURCES:
+            with source.stdin() as stdin:
+                tool = start(source.argument, "--slice", "10us", stdin=stdin)
                 await_output(tool)
                 tool.send_signal(signal)
                 assert expect_as_if_ended(tool, signal, lines, "--slice", "10us") < len(lines)
