@@ -13,12 +13,12 @@ pub type Assembler {
   parts: List<Message> = [],
   // No message has been received since the start of the feed, or since `cut`.
   is_cut: Bool = true,
-  pub readonly trade_count: Int = 0,
+  pub readonly taken_trade_count: Int = 0,
   pub readonly received: ProofOnly<List<Message>> = proof_only([]),
   pub readonly since_cut: ProofOnly<List<Message>> = proof_only([]),
 }
   claim @previous == @received.last()
-  claim @trade_count == @received.count(message => message.is_trade())
+  claim @taken_trade_count == @received.count(message => message.is_trade())
   claim @last_snapshot == last_snapshot_in(@received)
   claim every message in @received { message.stamp.time <= @latest_time }
   claim if @received.is_empty() {
@@ -89,7 +89,7 @@ pub spec fn is_old(received: [Message], message: Message) -> Bool {
 }
 
 // Though the message looks old, it could be from a restart that didn't raise the session.
-pub spec fn could_be_new(received: [Message], message: Message) -> Bool {
+pub spec fn is_ambiguous(received: [Message], message: Message) -> Bool {
   previous = received.last() else return false
   is_same_session = message.stamp.session == previous.stamp.session
   every earlier in received { message.stamp.time > earlier.stamp.time }
@@ -115,7 +115,7 @@ pub fn Assembler.new() -> Assembler {
   Assembler {}
 }
 
-pub fn Assembler.is_repeat(self, message: Message) -> Bool {
+pub fn Assembler.is_old(self, message: Message) -> Bool {
   claim result == is_old(@received, message)
 
   // No message is ever taken twice.
@@ -125,9 +125,9 @@ pub fn Assembler.is_repeat(self, message: Message) -> Bool {
   (message.stamp.session, message.stamp.sequence) <= (last.session, last.sequence)
 }
 
-// Says of a repeat whether the book can no longer be trusted without it.
+// Says of an old message whether the book can no longer be trusted without it.
 pub fn Assembler.is_ambiguous(self, message: Message) -> Bool {
-  claim result == could_be_new(@received, message)
+  claim result == is_ambiguous(@received, message)
 
   some(previous) = @previous else return false
   if message.stamp.time > @latest_time { return true }
@@ -243,7 +243,7 @@ pub fn Assembler.add(edit self, message: Message) -> List<Message>? {
 
   @latest_time = max(@latest_time, message.stamp.time)
   if message.body is :snapshot { @last_snapshot = message }
-  if message.is_trade() { @trade_count += 1 }
+  if message.is_trade() { @taken_trade_count += 1 }
   @previous = message
   @is_cut = false
   @received = proof_only(@received + [message])

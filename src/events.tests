@@ -49,14 +49,14 @@ test "each kind of break is told apart" {
   expect assembler.break_before(message("8 0 snapshot end")) == :unfinished_event
 }
 
-test "a repeat has an old session or an old number, whatever its time" {
+test "a message is old if its session or its number is, whatever its time" {
   assembler = assembler_after(["2:7 50 snapshot end", "2:8 40 heartbeat end"])
   time = each(0, 40, 50, 51)
-  expect assembler.is_repeat(message("{each("9", "1:9", "2:1", "2:7", "2:8")} {time} snapshot end"))
-  expect not assembler.is_repeat(message("{each("2:9", "2:10", "3:0")} {time} heartbeat end"))
+  expect assembler.is_old(message("{each("9", "1:9", "2:1", "2:7", "2:8")} {time} snapshot end"))
+  expect not assembler.is_old(message("{each("2:9", "2:10", "3:0")} {time} heartbeat end"))
 }
 
-test "a repeat is ambiguous in just three cases" {
+test "an old message is ambiguous in just three cases" {
   assembler =
     assembler_after(["1:1 60 snapshot end", "2:7 50 snapshot end", "2:8 40 heartbeat end"])
   for line in [

@@ -5,7 +5,7 @@ import ./feed { Message }
 import ./market { Depth, Order, OrderId, Stamp }
 import ./output { Fault, Output, is_live_after, trades_sent }
 import ./publisher { Publisher, shows_true_best, trades_in }
-import ./replica { Replica, is_whole, updates_in }
+import ./replica { Replica, is_gapless_to_event_end, updates_in }
 
 pub type Filter {
   slice: Duration,
@@ -14,15 +14,15 @@ pub type Filter {
   // This is none while the view is stale, and nothing can be published without it.
   replica: Replica?,
   pub readonly publisher: Publisher,
-  pub readonly repeat_count: Int = 0,
+  pub readonly ignored_count: Int = 0,
 }
   // The replica has every message since its snapshot, but for those of an unfinished event.
   claim if @replica is some(current) { @assembler.is_unbroken_since(current.as_of) }
   claim if @replica is some(current) { @assembler.has_just_had(current.applied) }
 
   // Nothing is cut until a message is ignored.
-  claim @repeat_count >= 0
-  claim if @repeat_count == 0 { @assembler.since_cut == @assembler.received }
+  claim @ignored_count >= 0
+  claim if @ignored_count == 0 { @assembler.since_cut == @assembler.received }
 
   // The view is never stale without the reader knowing.
   claim if @replica is none { not is_live_after(@publisher.sent) }
@@ -48,7 +48,7 @@ pub type Filter {
 pub fn Filter.new(depth: Depth, slice: Duration, prompt_trades: Bool = false) -> Filter {
   claim result.is_stale() and result.publisher.depth == depth and result.slice == slice
   claim result.prompt_trades == prompt_trades
-  claim result.assembler.received.is_empty() and result.repeat_count == 0
+  claim result.assembler.received.is_empty() and result.ignored_count == 0
   claim result.publisher.sent.is_empty() and result.publisher.held_trades.is_empty()
 
   Filter {
@@ -70,11 +70,11 @@ pub fn Filter.dropped_trade_count(self) -> i128 {
   claim trades_sent(@publisher.sent).size + @held_trade_count() + result
     == @assembler.received.count(message => message.body is :fill(_, _, _) | :trade(_, _))
 
-  @assembler.trade_count - @publisher.trade_count
+  @assembler.taken_trade_count - @publisher.sent_or_held_trade_count
 }
 
 pub spec fn Filter.is_same_but_for_count(self, other: Filter) -> Bool {
-  identical(self, Filter { ..other, repeat_count: @repeat_count })
+  identical(self, Filter { ..other, ignored_count: @ignored_count })
 }
 
 // Slices are cut at multiples of their length, on the feed's own clock.
@@ -123,7 +123,7 @@ spec fn orders_before(event: [Message], replica: Replica?) -> Map<OrderId, Order
 // Takes the feed's next message, and returns what the reader should be told now.
 pub fn Filter.accept(edit self, message: Message) -> List<Output> {
   spec is_new = not events.is_old(old @assembler.received, message)
-  spec is_in_doubt = not is_new and events.could_be_new(old @assembler.received, message)
+  spec is_ambiguous = not is_new and events.is_ambiguous(old @assembler.received, message)
   spec whole_event = (old @assembler).event_ended_by(message)
   spec depth = old @publisher.depth
   spec ends_slice = is_new
@@ -133,7 +133,7 @@ pub fn Filter.accept(edit self, message: Message) -> List<Output> {
 
   claim @assembler.received == old @assembler.received + if is_new { [message] } else { [] }
   claim if is_new { @assembler.since_cut == old @assembler.since_cut + [message] }
-  claim @repeat_count == old @repeat_count + if is_new { 0 } else { 1 }
+  claim @ignored_count == old @ignored_count + if is_new { 0 } else { 1 }
   claim @publisher.depth == depth and @slice == old @slice and @prompt_trades == old @prompt_trades
 
   // Whatever the clock does, the very next message is taken, and none is taken twice.
@@ -144,19 +144,19 @@ pub fn Filter.accept(edit self, message: Message) -> List<Output> {
   claim if (old @assembler.received).has(message) { @assembler.received == old @assembler.received }
 
   // A repeated or late message is only counted.
-  claim if not is_new and not is_in_doubt {
-    result.is_empty() and identical(self, Filter { ..old self, repeat_count: @repeat_count })
+  claim if not is_new and not is_ambiguous {
+    result.is_empty() and identical(self, Filter { ..old self, ignored_count: @ignored_count })
   }
 
-  // If it could be new, it still isn't used, but the view goes stale.
-  claim if is_in_doubt {
+  // If it's ambiguous, it still isn't used, but the view goes stale.
+  claim if is_ambiguous {
     @is_stale()
       and result.has(:stale(message.stamp, :ambiguous))
       and @assembler.since_cut.is_empty()
   }
 
   // Nothing from before it is then part of an event, and only a snapshot is known to begin one.
-  claim if is_in_doubt {
+  claim if is_ambiguous {
     every next: Message {
       @assembler.event_ended_by(next)
         == if next.body is :snapshot and next.ends_event { [next] } else { [] }
@@ -199,8 +199,8 @@ pub fn Filter.accept(edit self, message: Message) -> List<Output> {
 
   // A feed that's complete and in order has nothing ignored, and loses no finished event's trades.
   spec whole_feed = old @assembler.received + [message]
-  claim if old @repeat_count == 0 and events.is_complete(whole_feed) {
-    @repeat_count == 0
+  claim if old @ignored_count == 0 and events.is_complete(whole_feed) {
+    @ignored_count == 0
       and if message.ends_event {
         trades_sent(result) + @publisher.held_trades
           == old @publisher.held_trades + trades_in(events.last_event_in(whole_feed))
@@ -255,7 +255,7 @@ pub fn Filter.accept(edit self, message: Message) -> List<Output> {
   claim every output in result {
     if output is :stale(stamp, fault) {
       stamp == message.stamp and is_new == (fault != :ambiguous) and match fault {
-        :ambiguous => is_in_doubt
+        :ambiguous => is_ambiguous
         :broken(reason) => events.is_break(old @assembler.previous, message, reason)
         :conflict(conflict) => orders_before(whole_event, old @replica) is some(orders)
           and book.is_first_conflict(orders, updates_in(whole_event), conflict)
@@ -290,7 +290,7 @@ pub fn Filter.accept(edit self, message: Message) -> List<Output> {
     rest.is_empty() or rest.last() is some(:stale(_, _))
   }
 
-  if @assembler.is_repeat(message) {
+  if @assembler.is_old(message) {
     return @ignore(message.stamp, @assembler.is_ambiguous(message))
   }
 
@@ -349,14 +349,14 @@ pub fn Filter.ignore(edit self, stamp: Stamp, is_ambiguous: Bool) -> List<Output
   spec notice = Output.stale(stamp, :ambiguous)
   spec depth = old @publisher.depth
 
-  claim @repeat_count == old @repeat_count + 1 and @assembler.received == old @assembler.received
+  claim @ignored_count == old @ignored_count + 1 and @assembler.received == old @assembler.received
   claim @publisher.depth == depth and @slice == old @slice and @prompt_trades == old @prompt_trades
   claim @publisher.sent == old @publisher.sent + result
   claim trades_sent(result) + @publisher.held_trades == old @publisher.held_trades
   claim if is_ambiguous {
     @is_stale() and result.last() == notice and @assembler.since_cut.is_empty()
   } else {
-    result.is_empty() and identical(self, Filter { ..old self, repeat_count: @repeat_count })
+    result.is_empty() and identical(self, Filter { ..old self, ignored_count: @ignored_count })
   }
 
   // Before the notice, the reader gets every trade that's held and the true best levels.
@@ -373,7 +373,7 @@ pub fn Filter.ignore(edit self, stamp: Stamp, is_ambiguous: Bool) -> List<Output
   claim if is_ambiguous and (old self).is_stale() { result == [notice] }
 
   var outputs = List<Output>()
-  @repeat_count += 1
+  @ignored_count += 1
   if is_ambiguous {
     go_stale(edit @publisher, edit @replica, stamp, :ambiguous, edit outputs)
     @assembler.cut()
@@ -402,7 +402,7 @@ pub fn Filter.finish(edit self) -> List<Output> {
 }
 
 fn apply(edit replica: Replica?, event: [Message]) {
-  proved require is_whole(event)
+  proved require is_gapless_to_event_end(event)
   proved require if replica is some(current) and event[0].body is not :snapshot {
     event[0].stamp.is_next_after(current.as_of)
   }

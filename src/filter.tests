@@ -349,7 +349,7 @@ test "a message that's ignored is counted, and is ambiguous just if the caller s
   expect on_one_line(filter.ignore(Stamp { sequence: 3, time: 11 }, false)) == ""
   expect on_one_line(filter.ignore(Stamp { sequence: 0, time: 9 }, true))
     == "live; publish 1 10; stale 0 9 ambiguous"
-  expect filter.repeat_count == 2
+  expect filter.ignored_count == 2
 }
 
 test "a prompt trade comes after the slice that it closes, and splits its own" {

@@ -109,8 +109,8 @@ fn run(options: Options, write: fn([u8]) fails io.Error) -> u8 {
 }
 
 fn warn_of_unpublished(filter: Filter) {
-  if filter.repeat_count > 0 {
-    Log.line("toplevels: messages ignored as repeated or late: {filter.repeat_count}")
+  if filter.ignored_count > 0 {
+    Log.line("toplevels: messages ignored as repeated or late: {filter.ignored_count}")
   }
 
   if filter.is_inside_event() {

@@ -15,13 +15,13 @@ pub type Publisher {
   // No order has been touched since that view was last compared with the book.
   is_current: Bool = false,
   pub readonly held_trades: List<Trade> = [],
-  pub readonly trade_count: i128 = 0,
+  pub readonly sent_or_held_trade_count: i128 = 0,
   pub readonly sent: ProofOnly<List<Output>> = proof_only([]),
 }
   claim is_shown(@sent, :buy, @bids) and is_shown(@sent, :sell, @asks)
   claim @is_live == is_live_after(@sent)
   claim if @is_current { @is_live }
-  claim @trade_count == trades_sent(@sent).size + @held_trades.size
+  claim @sent_or_held_trade_count == trades_sent(@sent).size + @held_trades.size
   claim every at, output in @sent {
     if output is :publication(news) { is_news(@sent[..at], news) }
   }
@@ -116,7 +116,7 @@ pub fn Publisher.note_event(edit self, event: [Message]) {
   claim identical(self, Publisher {
     ..old self,
     held_trades: @held_trades,
-    trade_count: @trade_count,
+    sent_or_held_trade_count: @sent_or_held_trade_count,
     is_current: @is_current,
   })
 
@@ -134,7 +134,7 @@ pub fn Publisher.note_event(edit self, event: [Message]) {
 
   if event.any(part => part.touches_orders()) { @is_current = false }
   trades = event.filter_map(message => trade_of(message))
-  @trade_count += trades.size
+  @sent_or_held_trade_count += trades.size
   @held_trades.append(trades)
 }
 

@@ -10,7 +10,7 @@ pub type Replica {
   pub readonly applied: ProofOnly<List<Message>>,
 }
   // It comes from a snapshot and the messages after it, with none missing, up to an event's end.
-  claim is_whole(@applied) and @applied[0].body is :snapshot
+  claim is_gapless_to_event_end(@applied) and @applied[0].body is :snapshot
   claim @as_of == @applied[@applied.size - 1].stamp
   claim every id: OrderId {
     @book.orders.get(id) == book.order_after(none, id, updates_in(@applied))
@@ -20,7 +20,7 @@ pub type Replica {
   claim every message in @applied { message.stamp.session == @as_of.session }
 
 // No message is missing among these, and the last one ends an event.
-pub spec fn is_whole(messages: [Message]) -> Bool {
+pub spec fn is_gapless_to_event_end(messages: [Message]) -> Bool {
   messages.size > 0
     and messages[messages.size - 1].ends_event
     and every at in 1..messages.size { events.follows(messages[at - 1], messages[at]) }
@@ -55,7 +55,7 @@ fn update_of(message: Message) -> Update? {
 
 // Fails if the snapshot contradicts itself.
 pub fn Replica.of(snapshot: [Message]) -> Replica {
-  proved require is_whole(snapshot) and snapshot[0].body is :snapshot
+  proved require is_gapless_to_event_end(snapshot) and snapshot[0].body is :snapshot
   claim succeeds == book.are_allowed(Map(), updates_in(snapshot))
   claim if fails Conflict(conflict) {
     book.is_first_conflict(Map(), updates_in(snapshot), conflict)
@@ -70,7 +70,7 @@ pub fn Replica.of(snapshot: [Message]) -> Replica {
 
 // Fails if the event conflicts with the book.
 pub fn Replica.apply(edit self, event: [Message]) {
-  proved require is_whole(event) and event[0].stamp.is_next_after(@as_of)
+  proved require is_gapless_to_event_end(event) and event[0].stamp.is_next_after(@as_of)
   claim succeeds == book.are_allowed(old @book.orders, updates_in(event))
   claim if fails Conflict(conflict) {
     book.is_first_conflict(old @book.orders, updates_in(event), conflict)

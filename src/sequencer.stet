@@ -51,7 +51,7 @@ spec fn continues(before: Filter, after: Filter, outputs: [Output]) -> Bool {
 
 // Messages have only moved from waiting to being taken, lowest first.
 spec fn have_moved(waited: Waiting, before: Filter, waiting: Waiting, after: Filter) -> Bool {
-  after.repeat_count == before.repeat_count
+  after.ignored_count == before.ignored_count
     and (taken(after).size > taken(before).size or identical(after, before))
     and are_ahead(waiting, after, 1)
     and taken(after).size + waiting.count() == taken(before).size + waited.count()
@@ -102,17 +102,17 @@ pub fn Sequencer.backlog(self) -> Int {
 }
 
 // A message that isn't ignored either opens a session, or is new to the current one.
-type Arrival = repeat | ambiguous | opening | new
+type Arrival = ignored(is_ambiguous: Bool) | opening | new
 
 fn Sequencer.classify(self, message: Message) -> Arrival {
   assembler = @filter.assembler
-  if assembler.is_repeat(message) {
-    return if assembler.is_ambiguous(message) { :ambiguous } else { :repeat }
+  if assembler.is_old(message) {
+    return :ignored(is_ambiguous: assembler.is_ambiguous(message))
   }
 
   if assembler.previous?.stamp.session != message.stamp.session { return :opening }
   original = @waiting.get(message.stamp.sequence) else return :new
-  if message == original { :repeat } else { :ambiguous }
+  :ignored(is_ambiguous: message != original)
 }
 
 // Takes the next message to arrive, and returns what the reader should be told now.
@@ -123,12 +123,12 @@ pub fn Sequencer.accept(edit self, message: Message) -> List<Output> {
   spec is_old = events.is_old(taken(old @filter), message)
   spec is_ignored = is_old or is_copy
   spec is_ambiguous = (is_copy and original != message)
-    or (is_old and events.could_be_new(taken(old @filter), message))
+    or (is_old and events.is_ambiguous(taken(old @filter), message))
   spec previous = old @filter.assembler.previous
   spec opens_session = not is_old and previous?.stamp.session != message.stamp.session
 
   claim @limits == old @limits and continues(old @filter, @filter, result)
-  claim @filter.repeat_count == old @filter.repeat_count + if is_ignored { 1 } else { 0 }
+  claim @filter.ignored_count == old @filter.ignored_count + if is_ignored { 1 } else { 0 }
   claim never uses Filter.finish
 
   // Each message that isn't ignored is taken or waits, and no other does.
@@ -180,8 +180,8 @@ pub fn Sequencer.accept(edit self, message: Message) -> List<Output> {
   if @limits.wait == 0s { return @filter.accept(message) }
 
   match @classify(message) {
-    :repeat => @filter.ignore(message.stamp, is_ambiguous: false)
-    :ambiguous => {
+    :ignored(false) => @filter.ignore(message.stamp, is_ambiguous: false)
+    :ignored(true) => {
       outputs = give_up_on_all(edit @waiting, edit @filter)
       outputs + @filter.ignore(message.stamp, is_ambiguous: true)
     }

@@ -23,7 +23,7 @@ test "a wait ends just at its length, and messages beyond a further gap keep wai
     ("2 50 trade 10 1 end", ""),
     ("5 1100 heartbeat end", "live; publish 6 1100"),
   ])
-  expect sequencer.late_count == 1 and sequencer.filter.repeat_count == 1
+  expect sequencer.late_count == 1 and sequencer.filter.ignored_count == 1
 }
 
 test "a wait is measured from any waiting message's time to the arriving one's" {
@@ -60,7 +60,7 @@ test "a copy of a taken or a waiting message is counted, and ends no wait" {
     ("3 0 heartbeat end", ""),
     ("2 0 heartbeat end", ""),
   ])
-  expect sequencer.late_count == 2 and sequencer.filter.repeat_count == 3
+  expect sequencer.late_count == 2 and sequencer.filter.ignored_count == 3
 }
 
 test "a stray is judged against the messages that were taken when it arrived" {
@@ -81,7 +81,7 @@ test "a restart ends every wait, and neither it nor the feed's first message wai
     ("1:7 0 heartbeat end", "stale 7 0 gap; stale 9 0 gap; stale 1:7 0 restart"),
     ("1:6 0 snapshot end", ""),
   ])
-  expect sequencer.late_count == 1 and sequencer.filter.repeat_count == 2
+  expect sequencer.late_count == 1 and sequencer.filter.ignored_count == 2
 }
 
 test "the highest numbers and times don't overflow, and nor does the longest wait" {

@@ -174,7 +174,7 @@ test "a restart and the end of the input end every wait" with scenarios {
   expect_run("--wait 1s", input, output, Warnings { ignored: 1, late: 3 })
 }
 
-test "an unreadable line ends no wait, and the count of late messages comes last" with scenarios {
+test "an unreadable line ends no wait" with scenarios {
   input = "1 0 snapshot end\n3 0 heartbeat more\n4 9000 heartbeat\n2 0 trade 10 1 end\n"
   expect_run("--wait 1us", input, ["live", "trade 2 0 10 1", "publish 2 0"], Warnings {
     unreadable: [(3, "expected the line to finish with end or more")],
