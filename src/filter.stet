@@ -122,62 +122,17 @@ spec fn orders_before(event: [Message], replica: Replica?) -> Map<OrderId, Order
 
 // Takes the feed's next message, and returns what the reader should be told now.
 pub fn Filter.accept(edit self, message: Message) -> List<Output> {
-  spec is_new = not events.is_old(old @assembler.received, message)
-  spec is_ambiguous = not is_new and events.is_ambiguous(old @assembler.received, message)
+  proved require not events.is_old(@assembler.received, message)
   spec whole_event = (old @assembler).event_ended_by(message)
   spec depth = old @publisher.depth
-  spec ends_slice = is_new
-    and old @slice > 0s
+  spec ends_slice = old @slice > 0s
     and old @assembler.previous is some(last)
     and not is_in_slice_of(old @slice, last.stamp, message.stamp)
 
-  claim @assembler.received == old @assembler.received + if is_new { [message] } else { [] }
-  claim if is_new { @assembler.since_cut == old @assembler.since_cut + [message] }
-  claim @ignored_count == old @ignored_count + if is_new { 0 } else { 1 }
+  claim @assembler.received == old @assembler.received + [message]
+  claim @assembler.since_cut == old @assembler.since_cut + [message]
+  claim @ignored_count == old @ignored_count
   claim @publisher.depth == depth and @slice == old @slice and @prompt_trades == old @prompt_trades
-
-  // Whatever the clock does, the very next message is taken, and none is taken twice.
-  claim if old @assembler.previous is some(previous) and events.follows(previous, message) {
-    @assembler.received == old @assembler.received + [message]
-  }
-
-  claim if (old @assembler.received).has(message) { @assembler.received == old @assembler.received }
-
-  // A repeated or late message is only counted.
-  claim if not is_new and not is_ambiguous {
-    result.is_empty() and identical(self, Filter { ..old self, ignored_count: @ignored_count })
-  }
-
-  // If it's ambiguous, it still isn't used, but the view goes stale.
-  claim if is_ambiguous {
-    @is_stale()
-      and result.has(:stale(message.stamp, :ambiguous))
-      and @assembler.since_cut.is_empty()
-  }
-
-  // Nothing from before it is then part of an event, and only a snapshot is known to begin one.
-  claim if is_ambiguous {
-    every next: Message {
-      @assembler.event_ended_by(next)
-        == if next.body is :snapshot and next.ends_event { [next] } else { [] }
-    }
-  }
-
-  // The view never stays live without a message that has the last number or the very next.
-  claim if old @assembler.previous is some(previous)
-      and message.stamp.session == previous.stamp.session
-      and 0 <= message.stamp.sequence - previous.stamp.sequence <= 1 {
-    @assembler.previous == message or @is_stale()
-  }
-
-  // Nor without a snapshot that it has never had, and that's later than the last message.
-  claim if message.body is :snapshot
-      and not (old @assembler.received).has(message)
-      and old @assembler.previous is some(previous)
-      and message.stamp.session >= previous.stamp.session
-      and message.stamp.time > previous.stamp.time {
-    @assembler.previous == message or @is_stale()
-  }
 
   // The output that the publisher's claims speak of is exactly what's returned.
   claim @publisher.sent == old @publisher.sent + result
@@ -195,16 +150,13 @@ pub fn Filter.accept(edit self, message: Message) -> List<Output> {
 
   // The trades of each whole event are sent or held, once and in order, and no others are.
   claim trades_sent(result) + @publisher.held_trades
-    == old @publisher.held_trades + if is_new { trades_in(whole_event) } else { [] }
+    == old @publisher.held_trades + trades_in(whole_event)
 
-  // A feed that's complete and in order has nothing ignored, and loses no finished event's trades.
+  // A feed that's complete and in order loses no finished event's trades.
   spec whole_feed = old @assembler.received + [message]
-  claim if old @ignored_count == 0 and events.is_complete(whole_feed) {
-    @ignored_count == 0
-      and if message.ends_event {
-        trades_sent(result) + @publisher.held_trades
-          == old @publisher.held_trades + trades_in(events.last_event_in(whole_feed))
-      }
+  claim if @ignored_count == 0 and events.is_complete(whole_feed) and message.ends_event {
+    trades_sent(result) + @publisher.held_trades
+      == old @publisher.held_trades + trades_in(events.last_event_in(whole_feed))
   }
 
   // A new session is announced at its first message to arrive, whatever its number and time.
@@ -223,13 +175,13 @@ pub fn Filter.accept(edit self, message: Message) -> List<Output> {
   }
 
   // It then stays stale, and no price is published, until the end of a whole snapshot that's new.
-  claim if (old self).is_stale() and not (is_new and is_snapshot(whole_event)) {
+  claim if (old self).is_stale() and not is_snapshot(whole_event) {
     @is_stale() and every output in result { output is :stale(_, _) }
   }
 
   // Every other break is announced too.
   claim every reason: events.Break {
-    if is_new and events.is_break(old @assembler.previous, message, reason) {
+    if events.is_break(old @assembler.previous, message, reason) {
       result.has(:stale(message.stamp, :broken(reason)))
         and (@is_stale() or is_snapshot(whole_event))
     }
@@ -237,7 +189,7 @@ pub fn Filter.accept(edit self, message: Message) -> List<Output> {
 
   // An event that contradicts the book is announced. Any other is applied, so a sound snapshot
   // always replaces the book, and ends a stale spell.
-  claim if is_new and orders_before(whole_event, old @replica) is some(orders) {
+  claim if orders_before(whole_event, old @replica) is some(orders) {
     if book.are_allowed(orders, updates_in(whole_event)) {
       @replica is some(current)
         and current.applied
@@ -254,8 +206,8 @@ pub fn Filter.accept(edit self, message: Message) -> List<Output> {
   // A stale notice always has the cause that it gives.
   claim every output in result {
     if output is :stale(stamp, fault) {
-      stamp == message.stamp and is_new == (fault != :ambiguous) and match fault {
-        :ambiguous => is_ambiguous
+      stamp == message.stamp and match fault {
+        :ambiguous => false
         :broken(reason) => events.is_break(old @assembler.previous, message, reason)
         :conflict(conflict) => orders_before(whole_event, old @replica) is some(orders)
           and book.is_first_conflict(orders, updates_in(whole_event), conflict)
@@ -288,10 +240,6 @@ pub fn Filter.accept(edit self, message: Message) -> List<Output> {
     is_prompt = @prompt_trades and result.last() is some(last) and sends_trades_at(last, message)
     rest = if is_prompt { result[..result.size - 1] } else { result }
     rest.is_empty() or rest.last() is some(:stale(_, _))
-  }
-
-  if @assembler.is_old(message) {
-    return @ignore(message.stamp, @assembler.is_ambiguous(message))
   }
 
   // Any other slice closes this one, so that one wild time can't hold up all later publications.
@@ -357,6 +305,15 @@ pub fn Filter.ignore(edit self, stamp: Stamp, is_ambiguous: Bool) -> List<Output
     @is_stale() and result.last() == notice and @assembler.since_cut.is_empty()
   } else {
     result.is_empty() and identical(self, Filter { ..old self, ignored_count: @ignored_count })
+  }
+
+  // Nothing from before an ambiguous message is then part of an event, and only a snapshot is known
+  // to begin one.
+  claim if is_ambiguous {
+    every next: Message {
+      @assembler.event_ended_by(next)
+        == if next.body is :snapshot and next.ends_event { [next] } else { [] }
+    }
   }
 
   // Before the notice, the reader gets every trade that's held and the true best levels.

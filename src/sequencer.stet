@@ -1,4 +1,5 @@
-// Waits for missing messages, and hands the feed to the filter in order.
+// Decides which messages are ignored, waits for missing ones, and hands the rest to the filter in
+// order.
 import ./events
 import ./feed { Message }
 import ./filter { Filter }
@@ -101,17 +102,26 @@ pub fn Sequencer.backlog(self) -> Int {
   @waiting.count() + @filter.assembler.part_count() + @filter.held_trade_count()
 }
 
-// A message that isn't ignored either opens a session, or is new to the current one.
-type Arrival = ignored(is_ambiguous: Bool) | opening | new
+type Arrival =
+  | ignored(is_ambiguous: Bool)  // It's old, or has a waiting message's number.
+  | opening                      // It opens a session, and so ends every wait.
+  | ready                        // Nothing is waiting, and it needn't either.
+  | queued                       // It joins the waiting messages, and may turn out to be due.
 
+// This is the one place that decides whether a message is ignored.
 fn Sequencer.classify(self, message: Message) -> Arrival {
   assembler = @filter.assembler
   if assembler.is_old(message) {
     return :ignored(is_ambiguous: assembler.is_ambiguous(message))
   }
 
+  // With no wait, even a message that shows a gap is taken at once.
+  if @limits.wait == 0s { return :ready }
   if assembler.previous?.stamp.session != message.stamp.session { return :opening }
-  original = @waiting.get(message.stamp.sequence) else return :new
+
+  // Most messages come in order, and this saves storing them.
+  if @waiting.count() == 0 and is_next(@filter, message.stamp.sequence) { return :ready }
+  original = @waiting.get(message.stamp.sequence) else return :queued
   :ignored(is_ambiguous: message != original)
 }
 
@@ -137,6 +147,10 @@ pub fn Sequencer.accept(edit self, message: Message) -> List<Output> {
       == (is_kept(waited, old @filter, other) or (other == message and not is_ignored))
   }
 
+  claim if @limits.wait == 0s {
+    taken(@filter) == taken(old @filter) + if is_old { [] } else { [message] }
+  }
+
   // No message waits past its time.
   claim every early: Message {
     if @waiting.has(early) and not is_ignored { not @limits.is_overdue(early, message.stamp.time) }
@@ -145,7 +159,10 @@ pub fn Sequencer.accept(edit self, message: Message) -> List<Output> {
   // A restart or an ambiguous message ends every wait, and comes after those that waited.
   claim if opens_session { @waiting.count() == 0 and taken(@filter).last() == message }
   claim if is_ambiguous {
-    @waiting.count() == 0 and result.last() == :stale(message.stamp, :ambiguous)
+    @waiting.count() == 0
+      and result.last() == :stale(message.stamp, :ambiguous)
+      and @filter.is_stale()
+      and @filter.assembler.since_cut.is_empty()
   } else {
     not has_ambiguous(result)
   }
@@ -164,6 +181,43 @@ pub fn Sequencer.accept(edit self, message: Message) -> List<Output> {
     result.is_empty() and identical(@filter, old @filter)
   }
 
+  spec is_late = not is_ignored
+    and any early: Message { waited.has(early) and early.stamp.is_beyond(message.stamp) }
+
+  claim @late_count == old @late_count + if is_late { 1 } else { 0 }
+
+  // The rest overlap with the rules above on purpose. Each names a harm in its own words, so that a
+  // slip in `is_old` or `is_ambiguous` can't change both the code and all of its claims.
+
+  // Whatever the clock does, the very next message is taken, and none is taken twice.
+  claim if previous is some(last) and events.follows(last, message) {
+    taken(@filter).get(taken(old @filter).size) == message
+  }
+
+  claim if taken(old @filter).has(message) {
+    not taken(@filter)[taken(old @filter).size..].has(message)
+  }
+
+  // A feed that's complete and in order has nothing ignored.
+  claim if events.is_complete(taken(old @filter) + [message]) {
+    @filter.ignored_count == old @filter.ignored_count
+  }
+
+  // The view never stays live without a message that has the last number or the very next.
+  claim if previous is some(last)
+      and message.stamp.session == last.stamp.session
+      and 0 <= message.stamp.sequence - last.stamp.sequence <= 1 {
+    taken(@filter).has(message) or @filter.is_stale()
+  }
+
+  // Nor without a snapshot that's later than the last message, unless that snapshot is waiting.
+  claim if message.body is :snapshot
+      and previous is some(last)
+      and message.stamp.session >= last.stamp.session
+      and message.stamp.time > last.stamp.time {
+    is_kept(@waiting, @filter, message) or @filter.is_stale()
+  }
+
   // An exact copy never makes the view stale, unless the clock has gone back since its original.
   claim if waited.has(message)
       or (taken(old @filter).has(message)
@@ -171,13 +225,6 @@ pub fn Sequencer.accept(edit self, message: Message) -> List<Output> {
         and message.stamp.time <= last.stamp.time) {
     is_ignored and result.is_empty()
   }
-
-  spec is_late = not is_ignored
-    and any early: Message { waited.has(early) and early.stamp.is_beyond(message.stamp) }
-
-  claim @late_count == old @late_count + if is_late { 1 } else { 0 }
-
-  if @limits.wait == 0s { return @filter.accept(message) }
 
   match @classify(message) {
     :ignored(false) => @filter.ignore(message.stamp, is_ambiguous: false)
@@ -189,10 +236,8 @@ pub fn Sequencer.accept(edit self, message: Message) -> List<Output> {
       outputs = give_up_on_all(edit @waiting, edit @filter)
       outputs + @filter.accept(message)
     }
-    // Most messages come in order, and this saves storing them.
-    :new if @waiting.count() == 0 and is_next(@filter, message.stamp.sequence) =>
-      @filter.accept(message)
-    :new => {
+    :ready => @filter.accept(message)
+    :queued => {
       if @waiting.has_number_above(message.stamp.sequence) { @late_count += 1 }
       @waiting.add(message)
       take_those_due(edit @waiting, edit @filter, @limits, message.stamp.time)
