@@ -63,6 +63,7 @@ pub fn Filter.new(depth: Depth, slice: Duration, prompt_trades: Bool = false) ->
 pub fn Filter.is_stale(self) -> Bool { @replica is none }
 pub fn Filter.is_inside_event(self) -> Bool { @assembler.is_inside_event() }
 pub fn Filter.held_trade_count(self) -> Size { @publisher.held_trades.size }
+pub fn Filter.level_count(self) -> Size { @publisher.level_count() }
 
 // An event that's unfinished counts as dropped, so this is for the end of the input.
 pub fn Filter.dropped_trade_count(self) -> i128 {

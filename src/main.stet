@@ -87,7 +87,7 @@ fn run(options: Options, write: fn([u8]) fails io.Error) -> u8 {
     }
 
     if parsed is some(message) { send(sequencer.accept(message), write) }
-    pacer.after_line(sequencer)
+    pacer.after_line(sequencer.backlog(), sequencer.level_count())
   }) catch io.Error(cause) {
     exit_code = io.report(2, "toplevels: {cause}")
   }

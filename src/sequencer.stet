@@ -102,6 +102,9 @@ pub fn Sequencer.backlog(self) -> Int {
   @waiting.count() + @filter.assembler.part_count() + @filter.held_trade_count()
 }
 
+// How many levels the reader has.
+pub fn Sequencer.level_count(self) -> Size { @filter.level_count() }
+
 type Arrival =
   | ignored(is_ambiguous: Bool)  // It's old, or has a waiting message's number.
   | opening                      // It opens a session, and so ends every wait.
