@@ -270,6 +270,8 @@ pub fn Filter.accept(edit self, message: Message) -> List<Output> {
     go_stale(edit @publisher, edit @replica, message.stamp, :conflict(conflict), edit outputs)
   }
 
+  @publisher.note_touched_orders(event)
+
   // So far, only the book before this message has been published.
   prove every at, output in outputs {
     if output is :publication(_) {
@@ -284,7 +286,7 @@ pub fn Filter.accept(edit self, message: Message) -> List<Output> {
   prove trades_sent(outputs) + @publisher.held_trades == old @publisher.held_trades
 
   // Trades don't depend on the book, so they're kept even while it's stale.
-  @publisher.note_event(event)
+  @publisher.hold_trades(event)
   if @slice == 0s or (@prompt_trades and not @publisher.held_trades.is_empty()) {
     publish(edit @publisher, @replica, edit outputs)
   }

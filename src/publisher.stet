@@ -6,21 +6,23 @@ import ./output { Fault, Output, Publication, Trade, is_live_after, lines_for, t
 import ./replica { Replica }
 import ./view { replayed }
 
+type ViewState =
+  | stale      // The reader has no levels.
+  | unchecked  // It's live, but an order has been touched since it was compared with the book.
+  | current    // It's live, and has the book's best levels.
+
 pub type Publisher {
   pub readonly depth: Depth,
-  // The reader's view. It's empty while the reader takes it to be stale.
-  is_live: Bool = false,
+  // The reader's view.
+  state: ViewState = :stale,
   bids: List<Level> = [],
   asks: List<Level> = [],
-  // No order has been touched since that view was last compared with the book.
-  is_current: Bool = false,
   pub readonly held_trades: List<Trade> = [],
   pub readonly sent_or_held_trade_count: i128 = 0,
   pub readonly sent: ProofOnly<List<Output>> = proof_only([]),
 }
   claim is_shown(@sent, :buy, @bids) and is_shown(@sent, :sell, @asks)
-  claim @is_live == is_live_after(@sent)
-  claim if @is_current { @is_live }
+  claim (@state is not :stale) == is_live_after(@sent)
   claim @sent_or_held_trade_count == trades_sent(@sent).size + @held_trades.size
   claim every at, output in @sent {
     if output is :publication(news) { is_news(@sent[..at], news) }
@@ -63,7 +65,7 @@ pub spec fn shows_true_best(sent: [Output], replica: Replica, depth: Int) -> Boo
 // If the publisher takes the reader's view to be current, then it has these orders' best levels.
 pub spec fn Publisher.is_in_step(self, orders: Map<OrderId, Order>) -> Bool {
   opaque
-  if @is_current {
+  if @state is :current {
     book.are_true_best(@bids, orders, :buy, @depth)
       and book.are_true_best(@asks, orders, :sell, @depth)
   }
@@ -111,13 +113,12 @@ pub fn Publisher.new(depth: Depth) -> Publisher {
 // How many levels the reader has.
 pub fn Publisher.level_count(self) -> Size { @bids.size + @asks.size }
 
-// Keeps an event's trades for the next publication, and notes whether levels may have changed.
-pub fn Publisher.note_event(edit self, event: [Message]) {
+// Keeps an event's trades for the next publication.
+pub fn Publisher.hold_trades(edit self, event: [Message]) {
   claim identical(self, Publisher {
     ..old self,
     held_trades: @held_trades,
     sent_or_held_trade_count: @sent_or_held_trade_count,
-    is_current: @is_current,
   })
 
   claim @held_trades == old @held_trades + trades_in(event)
@@ -127,15 +128,23 @@ pub fn Publisher.note_event(edit self, event: [Message]) {
     }
   }
 
+  for part in event {
+    if trade_of(part) is some(trade) {
+      @held_trades.push(trade)
+      @sent_or_held_trade_count += 1
+    }
+  }
+}
+
+// If the event touches an order, the next publication has to compare the levels again.
+pub fn Publisher.note_touched_orders(edit self, event: [Message]) {
+  claim identical(self, Publisher { ..old self, state: @state })
   claim every orders: Map<OrderId, Order> {
     @is_in_step(orders)
       == ((old self).is_in_step(orders) or event.any(part => part.touches_orders()))
   }
 
-  if event.any(part => part.touches_orders()) { @is_current = false }
-  trades = event.filter_map(message => trade_of(message))
-  @sent_or_held_trade_count += trades.size
-  @held_trades.append(trades)
+  if @state is :current and event.any(part => part.touches_orders()) { @state = :unchecked }
 }
 
 // Returns none if the reader already knows all there is to tell.
@@ -156,40 +165,38 @@ pub fn Publisher.publish(edit self, replica: Replica) -> Publication? {
   claim @held_trades.is_empty()
   claim old @held_trades == if result is some(news) { news.trades } else { [] }
 
-  if @is_current {
-    if @held_trades.is_empty() { return none }
-    trades = replace(edit @held_trades, [])
-    news = Publication { as_of: replica.as_of, is_first: false, trades, bids: [], asks: [] }
-    @sent = proof_only(@sent + [Output.publication(news)])
-    return news
-  }
+  is_first = @state is :stale
+  must_publish = is_first or not @held_trades.is_empty()
 
-  bids = replica.book.best(:buy, @depth)
-  asks = replica.book.best(:sell, @depth)
-  @is_current = true
-  if @is_live and @held_trades.is_empty() and bids == @bids and asks == @asks { return none }
+  // Comparing takes time for each level, so a view that's current isn't compared. That keeps
+  // heartbeats and trades as cheap on a deep view as on a shallow one.
+  (bids, asks) = if @state is :current {
+    if not must_publish { return none }
+    (List<Level>(), List<Level>())
+  } else {
+    best_bids = replica.book.best(:buy, @depth)
+    best_asks = replica.book.best(:sell, @depth)
+    @state = :current
+    if not must_publish and best_bids == @bids and best_asks == @asks { return none }
 
-  news = Publication {
-    as_of: replica.as_of,
-    is_first: not @is_live,
-    trades: replace(edit @held_trades, []),
-    bids: view.changes(:buy, @bids, bids),
-    asks: view.changes(:sell, @asks, asks),
+    changes = (view.changes(:buy, @bids, best_bids), view.changes(:sell, @asks, best_asks))
+    @bids = best_bids
+    @asks = best_asks
+    changes
   }
 
   prove every price: Price {
-    replayed(lines_for(@sent, :buy) + news.bids, price) == replayed(bids, price)
-      and replayed(lines_for(@sent, :sell) + news.asks, price) == replayed(asks, price)
+    replayed(lines_for(@sent, :buy) + bids, price) == replayed(@bids, price)
+      and replayed(lines_for(@sent, :sell) + asks, price) == replayed(@asks, price)
   } by {
-    view.later_lines_win(lines_for(@sent, :buy), news.bids, price)
-    view.later_lines_win(@bids, news.bids, price)
-    view.later_lines_win(lines_for(@sent, :sell), news.asks, price)
-    view.later_lines_win(@asks, news.asks, price)
+    view.later_lines_win(lines_for(@sent, :buy), bids, price)
+    view.later_lines_win(old @bids, bids, price)
+    view.later_lines_win(lines_for(@sent, :sell), asks, price)
+    view.later_lines_win(old @asks, asks, price)
   }
 
-  @is_live = true
-  @bids = bids
-  @asks = asks
+  trades = replace(edit @held_trades, [])
+  news = Publication { as_of: replica.as_of, is_first, trades, bids, asks }
   @sent = proof_only(@sent + [Output.publication(news)])
   news
 }
@@ -203,8 +210,7 @@ pub fn Publisher.withdraw(edit self, stamp: Stamp, fault: Fault) -> Output {
   }
 
   notice = Output.stale(stamp, fault)
-  @is_live = false
-  @is_current = false
+  @state = :stale
   @bids.clear()
   @asks.clear()
   @sent = proof_only(@sent + [notice])

@@ -9,7 +9,7 @@ fn started(replica: Replica) -> Publisher {
 
 fn apply(line: Str, edit replica: Replica, edit publisher: Publisher) {
   replica.apply(messages([line]))
-  publisher.note_event(messages([line]))
+  publisher.note_touched_orders(messages([line]))
 }
 
 test "a change below the best levels isn't published, until a better level empties" {
@@ -25,7 +25,9 @@ test "a change below the best levels isn't published, until a better level empti
 test "equal trades stay apart, and go out once even if no level changed" {
   replica = two_bids()
   var publisher = started(replica)
-  publisher.note_event(messages(["4 0 trade 10 2 more", "5 0 trade 10 2 end"]))
+  event = messages(["4 0 trade 10 2 more", "5 0 trade 10 2 end"])
+  publisher.note_touched_orders(event)
+  publisher.hold_trades(event)
   expect publisher.publish(replica)?.trades.size == 2
   expect publisher.publish(replica) is none
 }
