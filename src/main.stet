@@ -14,6 +14,7 @@ import ./market { Depth }
 import ./output { Output }
 import ./pacer { Pacer }
 import ./sequencer { Capacity, Limits, Sequencer }
+import ./warnings
 
 // Condenses an order-by-order feed into changes to the best few prices.
 data Options {
@@ -38,7 +39,11 @@ type FeedTime = Duration where it >= 0s, "can't be negative"
 // How long a slow reader has to take the rest of the output, after a signal.
 const grace_period = 5s
 
-// A reader that goes away, as `head` does, ends the program with no warnings.
+// A reader that goes away, as `head` does, ends the program quietly, by SIGPIPE. Handling signals
+// stops that from happening at the write, so each layer has a part in it:
+// - `run` leaves out the closing warnings.
+// - `run_to_stdout` returns this code, where any other lost output is reported.
+// - `main` ends by the signal, unless another has come.
 const closed_pipe_code: u8 = 141
 
 data OutputLost { cause: io.Error }
@@ -51,7 +56,29 @@ fn send(outputs: [Output], write: fn([u8]) fails io.Error) {
   write(text) catch cause { fail OutputLost { cause } }
 }
 
+// Gives the sequencer each message, sends what it returns, and returns the exit code for the input.
 // A line that can't be read is skipped. If it held a message, the next one shows the gap.
+fn read_feed(path: Path?, edit sequencer: Sequencer, write: fn([u8]) fails io.Error) -> u8 {
+  var pacer = Pacer.new(), line_number = 0, exit_code: u8 = 0
+  input.each_line(path, line => {
+    line_number += 1
+    parsed = feed.parse(line) catch problem {
+      exit_code = io.report(1, "toplevels: line {line_number}: {problem.message}")
+      none
+    }
+
+    if parsed is some(message) { send(sequencer.accept(message), write) }
+    pacer.after_line(sequencer.backlog(), sequencer.level_count())
+  }) catch io.Error(cause) {
+    exit_code = io.report(2, "toplevels: {cause}")
+  }
+
+  exit_code
+}
+
+// Output is buffered, so a closed pipe may not show until it's flushed.
+fn has_reader_gone() -> Bool { Stdout.flush() is :failed(:closed) }
+
 fn run(options: Options, write: fn([u8]) fails io.Error) -> u8 {
   claim before Filter.new(depth, slice, prompt_trades) {
     depth == options.depth and slice == options.slice and prompt_trades == options.prompt_trades
@@ -77,53 +104,14 @@ fn run(options: Options, write: fn([u8]) fails io.Error) -> u8 {
 
   limits = Limits { wait: options.wait, max_waiting: options.max_waiting }
   filter = Filter.new(options.depth, options.slice, options.prompt_trades)
-  var sequencer = Sequencer.new(filter, limits), pacer = Pacer.new()
-  var line_number = 0, exit_code: u8 = 0
-  input.each_line(options.file?.path(), line => {
-    line_number += 1
-    parsed = feed.parse(line) catch problem {
-      exit_code = io.report(1, "toplevels: line {line_number}: {problem.message}")
-      none
-    }
-
-    if parsed is some(message) { send(sequencer.accept(message), write) }
-    pacer.after_line(sequencer.backlog(), sequencer.level_count())
-  }) catch io.Error(cause) {
-    exit_code = io.report(2, "toplevels: {cause}")
-  }
-
+  var sequencer = Sequencer.new(filter, limits)
+  exit_code = read_feed(options.file?.path(), edit sequencer, write)
   send(sequencer.finish(), write)
-  if Stdout.flush() is :failed(:closed) { return closed_pipe_code }
-
-  warn_of_unpublished(sequencer.filter)
-  if sequencer.late_count > 0 {
-    Log.line("toplevels: late messages put back in order: {sequencer.late_count}")
-  }
-
-  dropped_count = sequencer.filter.dropped_trade_count()
-  if dropped_count > 0 {
-    Log.line("toplevels: trades dropped from incomplete events: {dropped_count}")
-  }
-
+  if not has_reader_gone() { warnings.print_closing(sequencer) }
   exit_code
 }
 
-fn warn_of_unpublished(filter: Filter) {
-  if filter.ignored_count > 0 {
-    Log.line("toplevels: messages ignored as repeated or late: {filter.ignored_count}")
-  }
-
-  if filter.is_inside_event() {
-    Log.line("toplevels: the input ended inside an event, which wasn't published")
-  }
-
-  if filter.held_trade_count() > 0 {
-    Log.line(
-      "toplevels: the input ended while stale, with trades unpublished: {filter.held_trade_count()}"
-    )
-  }
-}
-
+// `with_stdout` fails if any output was lost, even at a flush whose failure was ignored.
 fn run_to_stdout(options: Options) -> u8 {
   var exit_code: u8 = 0
   io.with_stdout(write => { exit_code = run(options, write) }) catch e {
@@ -146,6 +134,7 @@ fn main() -> u8 {
   if received is some(signal) {
     Signals.exit_with_signal(signal)
   } else if exit_code == closed_pipe_code {
+    // `until_signal` misses a closed pipe if the run ends just after the write that found it.
     Signals.exit_with_signal(:pipe)
   }
 
