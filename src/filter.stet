@@ -121,24 +121,26 @@ spec fn orders_before(event: [Message], replica: Replica?) -> Map<OrderId, Order
   if replica is some(current) and not event.is_empty() { current.book.orders } else { none }
 }
 
-// Takes the feed's next message, and returns what the reader should be told now.
+// The messages that the book comes from, once a whole event has been applied.
+spec fn applied_with(event: [Message], replica: Replica?) -> [Message] {
+  if replica is some(current) and not is_snapshot(event) { current.applied + event } else { event }
+}
+
+// Takes a message that isn't ignored, and returns what the reader should be told now.
 pub fn Filter.accept(edit self, message: Message) -> List<Output> {
   proved require not events.is_old(@assembler.received, message)
+  spec previous = old @assembler.previous
   spec whole_event = (old @assembler).event_ended_by(message)
   spec depth = old @publisher.depth
-  spec ends_slice = old @slice > 0s
-    and old @assembler.previous is some(last)
-    and not is_in_slice_of(old @slice, last.stamp, message.stamp)
 
+  // BOOKKEEPING. The histories that other claims speak of get just this message and its output.
   claim @assembler.received == old @assembler.received + [message]
   claim @assembler.since_cut == old @assembler.since_cut + [message]
+  claim @publisher.sent == old @publisher.sent + result
   claim @ignored_count == old @ignored_count
   claim @publisher.depth == depth and @slice == old @slice and @prompt_trades == old @prompt_trades
 
-  // The output that the publisher's claims speak of is exactly what's returned.
-  claim @publisher.sent == old @publisher.sent + result
-
-  // Each publication is exact. It's of the book before this message, and comes first. With no
+  // PUBLICATIONS. Each one is exact. It's of the book before this message, and comes first. With no
   // slice, or to send a trade promptly, it may be of the book after it, and come last.
   claim every at, output in result {
     if output is :publication(_) {
@@ -149,81 +151,12 @@ pub fn Filter.accept(edit self, message: Message) -> List<Output> {
     }
   }
 
-  // The trades of each whole event are sent or held, once and in order, and no others are.
-  claim trades_sent(result) + @publisher.held_trades
-    == old @publisher.held_trades + trades_in(whole_event)
-
-  // A feed that's complete and in order loses no finished event's trades.
-  spec whole_feed = old @assembler.received + [message]
-  claim if @ignored_count == 0 and events.is_complete(whole_feed) and message.ends_event {
-    trades_sent(result) + @publisher.held_trades
-      == old @publisher.held_trades + trades_in(events.last_event_in(whole_feed))
-  }
-
-  // A new session is announced at its first message to arrive, whatever its number and time.
-  claim if old @assembler.previous is some(previous)
-      and message.stamp.session > previous.stamp.session {
-    result.has(:stale(message.stamp, :broken(:restart)))
-      and (@is_stale() or (message.body is :snapshot and message.ends_event))
-  }
-
-  // A missing sequence number always makes the view stale, unless a whole snapshot comes with it.
-  claim if old @assembler.previous is some(previous)
-      and message.stamp.session == previous.stamp.session
-      and message.stamp.sequence > previous.stamp.sequence + 1 {
-    result.has(:stale(message.stamp, :broken(:gap)))
-      and (@is_stale() or (message.body is :snapshot and message.ends_event))
-  }
-
-  // It then stays stale, and no price is published, until the end of a whole snapshot that's new.
-  claim if (old self).is_stale() and not is_snapshot(whole_event) {
-    @is_stale() and every output in result { output is :stale(_, _) }
-  }
-
-  // Every other break is announced too.
-  claim every reason: events.Break {
-    if events.is_break(old @assembler.previous, message, reason) {
-      result.has(:stale(message.stamp, :broken(reason)))
-        and (@is_stale() or is_snapshot(whole_event))
-    }
-  }
-
-  // An event that contradicts the book is announced. Any other is applied, so a sound snapshot
-  // always replaces the book, and ends a stale spell.
-  claim if orders_before(whole_event, old @replica) is some(orders) {
-    if book.are_allowed(orders, updates_in(whole_event)) {
-      @replica is some(current)
-        and current.applied
-          == if old @replica is some(earlier) and not is_snapshot(whole_event) {
-            earlier.applied + whole_event
-          } else {
-            whole_event
-          }
-    } else {
-      @is_stale() and result.last() is some(:stale(_, :conflict(_)))
-    }
-  }
-
-  // A stale notice always has the cause that it gives.
-  claim every output in result {
-    if output is :stale(stamp, fault) {
-      stamp == message.stamp and match fault {
-        :ambiguous => false
-        :broken(reason) => events.is_break(old @assembler.previous, message, reason)
-        :conflict(conflict) => orders_before(whole_event, old @replica) is some(orders)
-          and book.is_first_conflict(orders, updates_in(whole_event), conflict)
-      }
-    }
-  }
-
-  // The book is only changed by a whole event, and only given up with a notice.
-  claim if whole_event.is_empty() and not result.any(output => output is :stale(_, _)) {
-    identical(@replica, old @replica)
-  }
-
   // When a slice ends or the view goes stale, the reader first gets every trade that's held and the
   // true best levels. So a publication comes, ahead of any prompt one, unless the reader has all of
   // that already.
+  spec ends_slice = old @slice > 0s
+    and previous is some(last)
+    and not is_in_slice_of(old @slice, last.stamp, message.stamp)
   claim if old @replica is some(current)
       and (ends_slice or result.any(output => output is :stale(_, _))) {
     if result.first() is some(:publication(news))
@@ -236,11 +169,120 @@ pub fn Filter.accept(edit self, message: Message) -> List<Output> {
   }
 
   // Within a slice nothing is published, unless the view goes stale or a trade is sent promptly.
-  claim if old @assembler.previous is some(previous)
-      and is_in_slice_of(@slice, previous.stamp, message.stamp) {
-    is_prompt = @prompt_trades and result.last() is some(last) and sends_trades_at(last, message)
+  claim if previous is some(last) and is_in_slice_of(@slice, last.stamp, message.stamp) {
+    is_prompt = @prompt_trades and result.last() is some(final) and sends_trades_at(final, message)
     rest = if is_prompt { result[..result.size - 1] } else { result }
     rest.is_empty() or rest.last() is some(:stale(_, _))
+  }
+
+  // TRADES. Those of each whole event are sent or held, once and in order, and no others are.
+  claim trades_sent(result) + @publisher.held_trades
+    == old @publisher.held_trades + trades_in(whole_event)
+
+  // A feed that's complete and in order loses no finished event's trades. This overlaps with the
+  // claim above on purpose, since it doesn't rely on `event_ended_by` to say what's whole.
+  spec whole_feed = old @assembler.received + [message]
+  claim if @ignored_count == 0 and events.is_complete(whole_feed) and message.ends_event {
+    trades_sent(result) + @publisher.held_trades
+      == old @publisher.held_trades + trades_in(events.last_event_in(whole_feed))
+  }
+
+  // THE BOOK. An event that contradicts it is announced. Any other is applied, so a sound snapshot
+  // always replaces the book, and ends a stale spell.
+  claim if orders_before(whole_event, old @replica) is some(orders) {
+    if book.are_allowed(orders, updates_in(whole_event)) {
+      @replica is some(current) and current.applied == applied_with(whole_event, old @replica)
+    } else {
+      @is_stale() and result.last() is some(:stale(_, :conflict(_)))
+    }
+  }
+
+  // The book is only changed by a whole event, and only given up with a notice.
+  claim if whole_event.is_empty() and not result.any(output => output is :stale(_, _)) {
+    identical(@replica, old @replica)
+  }
+
+  // GOING STALE. Every break is announced, and leaves the view stale unless a whole snapshot comes
+  // with it.
+  claim every reason: events.Break {
+    if events.is_break(previous, message, reason) {
+      result.has(:stale(message.stamp, :broken(reason)))
+        and (@is_stale() or is_snapshot(whole_event))
+    }
+  }
+
+  // The next two say that again of a higher session and of a missing number, whatever the time.
+  // They overlap with it on purpose, so that a slip in `is_break` can't hide either.
+  claim if previous is some(last) and message.stamp.session > last.stamp.session {
+    result.has(:stale(message.stamp, :broken(:restart)))
+      and (@is_stale() or (message.body is :snapshot and message.ends_event))
+  }
+
+  claim if previous is some(last)
+      and message.stamp.session == last.stamp.session
+      and message.stamp.sequence > last.stamp.sequence + 1 {
+    result.has(:stale(message.stamp, :broken(:gap)))
+      and (@is_stale() or (message.body is :snapshot and message.ends_event))
+  }
+
+  // The view then stays stale, and no price is published, until the end of a whole snapshot.
+  claim if (old self).is_stale() and not is_snapshot(whole_event) {
+    @is_stale() and every output in result { output is :stale(_, _) }
+  }
+
+  // A stale notice always has the cause that it gives.
+  claim every output in result {
+    if output is :stale(stamp, fault) {
+      stamp == message.stamp and match fault {
+        :ambiguous => false
+        :broken(reason) => events.is_break(previous, message, reason)
+        :conflict(conflict) => orders_before(whole_event, old @replica) is some(orders)
+          and book.is_first_conflict(orders, updates_in(whole_event), conflict)
+      }
+    }
+  }
+
+  var outputs = @settle_before(message)
+  event = @assembler.add(message) else return outputs
+  apply(edit @replica, event) catch conflict {
+    go_stale(edit @publisher, edit @replica, message.stamp, :conflict(conflict), edit outputs)
+  }
+
+  // These steps sum up the paths so far, so that the prover needn't follow each one to the end.
+  // Only the book before this message has been published, no trade has been lost, and nothing comes
+  // from beyond this message.
+  prove every at, output in outputs {
+    if output is :publication(_) {
+      at == 0 and publishes(old @publisher.sent + [output], old @replica, depth)
+    }
+  }
+
+  prove trades_sent(outputs) + @publisher.held_trades == old @publisher.held_trades
+  prove every part in event { not part.stamp.is_beyond(message.stamp) }
+  prove every stamp: Stamp {
+    if @publisher.has_used(stamp) { not stamp.is_beyond(message.stamp) }
+  }
+
+  @publisher.note_touched_orders(event)
+
+  // Trades don't depend on the book, so they're kept even while it's stale.
+  @publisher.hold_trades(event)
+  if @slice == 0s or (@prompt_trades and not @publisher.held_trades.is_empty()) {
+    publish(edit @publisher, @replica, edit outputs)
+  }
+
+  outputs
+}
+
+// Publishes the slice that this message closes, and announces the break that it shows, if any.
+fn Filter.settle_before(edit self, message: Message) -> List<Output> {
+  proved require not events.is_old(@assembler.received, message)
+
+  // Even if it does both, there's at most one publication, and that comes first.
+  claim every at, output in result {
+    if output is :publication(_) {
+      at == 0 and publishes(old @publisher.sent + [output], old @replica, old @publisher.depth)
+    }
   }
 
   // Any other slice closes this one, so that one wild time can't hold up all later publications.
@@ -252,43 +294,6 @@ pub fn Filter.accept(edit self, message: Message) -> List<Output> {
 
   if @assembler.break_before(message) is some(reason) {
     go_stale(edit @publisher, edit @replica, message.stamp, :broken(reason), edit outputs)
-  }
-
-  prove every at, output in outputs {
-    if output is :publication(_) {
-      at == 0 and publishes(old @publisher.sent + [output], old @replica, depth)
-    }
-  }
-
-  prove every stamp: Stamp {
-    if @publisher.has_used(stamp) { not stamp.is_beyond(message.stamp) }
-  }
-
-  event = @assembler.add(message) else return outputs
-  prove every part in event { not part.stamp.is_beyond(message.stamp) }
-  apply(edit @replica, event) catch conflict {
-    go_stale(edit @publisher, edit @replica, message.stamp, :conflict(conflict), edit outputs)
-  }
-
-  @publisher.note_touched_orders(event)
-
-  // So far, only the book before this message has been published.
-  prove every at, output in outputs {
-    if output is :publication(_) {
-      at == 0 and publishes(old @publisher.sent + [output], old @replica, depth)
-    }
-  }
-
-  prove every stamp: Stamp {
-    if @publisher.has_used(stamp) { not stamp.is_beyond(message.stamp) }
-  }
-
-  prove trades_sent(outputs) + @publisher.held_trades == old @publisher.held_trades
-
-  // Trades don't depend on the book, so they're kept even while it's stale.
-  @publisher.hold_trades(event)
-  if @slice == 0s or (@prompt_trades and not @publisher.held_trades.is_empty()) {
-    publish(edit @publisher, @replica, edit outputs)
   }
 
   outputs
@@ -391,6 +396,13 @@ fn go_stale(
   edit outputs: List<Output>,
 ) {
   proved require if replica is some(current) { publisher.is_in_step(current.book.orders) }
+
+  // The only stamp that it can newly publish is the replica's.
+  claim every used: Stamp {
+    if publisher.has_used(used) {
+      (old publisher).has_used(used) or (old replica is some(current) and used == current.as_of)
+    }
+  }
 
   publish(edit publisher, replica, edit outputs)
   outputs.push(publisher.withdraw(stamp, fault))

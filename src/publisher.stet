@@ -166,18 +166,19 @@ pub fn Publisher.publish(edit self, replica: Replica) -> Publication? {
   claim old @held_trades == if result is some(news) { news.trades } else { [] }
 
   is_first = @state is :stale
-  must_publish = is_first or not @held_trades.is_empty()
 
   // Comparing takes time for each level, so a view that's current isn't compared. That keeps
   // heartbeats and trades as cheap on a deep view as on a shallow one.
   (bids, asks) = if @state is :current {
-    if not must_publish { return none }
+    if @held_trades.is_empty() { return none }
     (List<Level>(), List<Level>())
   } else {
     best_bids = replica.book.best(:buy, @depth)
     best_asks = replica.book.best(:sell, @depth)
     @state = :current
-    if not must_publish and best_bids == @bids and best_asks == @asks { return none }
+    if not is_first and @held_trades.is_empty() and best_bids == @bids and best_asks == @asks {
+      return none
+    }
 
     changes = (view.changes(:buy, @bids, best_bids), view.changes(:sell, @asks, best_asks))
     @bids = best_bids
