@@ -28,25 +28,15 @@
 - A wait is measured against each arriving message's own time, and not the latest time seen. So one
   wild time can end a wait early, and a clock that goes back makes it longer.
 - `--max-waiting` is checked even with no wait, and then has no effect.
-- An ignored message doesn't close a slice, and is never the last message, the last snapshot or the
-  latest time that later ones are compared with.
 - No starting number is assumed, for the feed or for a session.
-- Snapshots and heartbeats take sequence numbers like any other message. A feed with a separate
-  recovery channel has to be merged into one stream first.
-- The feed's own clock cuts the slices, so the same input always gives the same output.
+- A feed with a separate recovery channel has to be merged into one stream first, since snapshots
+  take sequence numbers like any other message.
 - Slices are cut at multiples of their length, which is a whole number of microseconds. An event
   goes with the slice of its last message. A time that goes backward is accepted.
 - Every fault gets a `stale` line, even if the view is stale already.
 - An event that contradicts the book changes no level, but its trades are held like any others.
 - A snapshot of a live view brings out only the differences.
-- A publication has trades, then bids, then asks, with the best price first. Prices have no trailing
-  zeros.
 - A crossed book is published as it is, as in an auction.
 - An order's id may be used again once the order has gone.
-- A line that can't be read doesn't make the view stale by itself. The gap that it leaves does.
-- At the end of the input, standard error tells of ignored messages, an unfinished event and trades
-  that are still held or were dropped. None of those changes the exit code.
 - A signal that was ignored when the program started, as SIGHUP is under `nohup`, stays ignored.
 - A Ctrl-C within 200 ms of the first signal counts as the same request, and cuts nothing.
-- A file is read only as far as it reached when it was opened. To follow one, pipe it in.
-- Only memory limits the number of orders, the size of a line or an event, and the held trades.

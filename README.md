@@ -1,12 +1,38 @@
 # toplevels
 
-Condenses one instrument's order-by-order feed into changes to its best few price levels. It
-publishes only after whole exchange events, and goes silent from a gap until the next snapshot.
+An exchange's order-by-order feed reports every order that's added, amended, filled or canceled.
+Often you only need the trades and the best few prices. This command reads such a feed for one
+instrument, keeps the live orders and totals them by price. A price with its total is a *level*. The
+command writes each trade, and the changes to the best buying and selling levels. If a message goes
+missing, it says so, and writes no more prices until the exchange has sent all of its orders afresh.
+
+## Running it
+
+Build the program, and give it a feed:
 
     stet build -o tmp/toplevels
     tmp/toplevels examples/feed.txt --depth 1 --slice 1us
 
-That prints:
+That asks for the one best level on each side, with the changes in each microsecond combined. Each
+message in examples/feed.txt has a sequence number, a time in nanoseconds and what happened:
+
+    1 0 snapshot more
+    2 0 add 1 buy 100.25 10 more
+    3 0 add 2 buy 100 30 more
+    4 0 add 3 sell 100.5 20 end
+    # A seller takes the best bid, in an event of two messages.
+    5 1200 fill 1 100.25 4 more
+    6 1200 fill 1 100.25 6 end
+    # An order comes and goes within the slice.
+    7 1300 add 4 sell 100.25 5 end
+    8 1400 cancel 4 end
+    # Message 9 is lost.
+    10 2500 amend 3 100.5 15 end
+    11 3000 snapshot more
+    12 3000 add 2 buy 100 25 more
+    13 3000 add 3 sell 100.5 15 end
+
+The program prints:
 
     live
     bid 100.25 10
@@ -23,16 +49,42 @@ That prints:
     ask 100.5 15
     publish 13 3000
 
-With no file it reads standard input, and answers as the feed arrives.
+Each `publish` line ends a group of changes, called a *publication*. The first gives the best bid
+and ask. In the second, two trades empty the bid at 100.25, which reveals the one at 100. Message 9
+never arrives, so the program says `stale`, and starts again from the next snapshot.
+
+With no file, or with `-`, it reads standard input, and answers as the feed arrives.
 
 - `--depth N` is the number of levels on each side, 5 by default.
-- `--slice DURATION` is how much feed time is combined into one publication, `100ms` by default. A
-  slice is published when a message from another slice is taken, or the input ends. With `0s`, each
-  event is published as it ends.
+- `--slice DURATION` is how much time is combined into one publication, `100ms` by default. A slice
+  is published when the feed moves on to another, or the input ends. With `0s`, nothing waits for a
+  slice.
 - `--prompt-trades` publishes each trade without waiting for its slice to end.
-- `--wait DURATION` is how much feed time to wait for a missing number. With the default, `0s`, a
-  gap is announced at once.
+- `--wait DURATION` is how long to wait for a missing message. With the default, `0s`, a gap is
+  announced at once.
 - `--max-waiting N` is how many messages may wait: at least 1, and 100000 by default.
+
+Both durations go by the times in the feed, so the same input always gives the same output.
+
+It's proved that the levels published are exactly the true best ones, that changes which the
+exchange made together are published together, that trades are never merged, and that no price is
+published between a gap and the next snapshot. Reading and writing the text, stopping and speed are
+only tested. The last three sections give the [limits](#limits), [what's proved](#whats-proved) and
+[what's only tested](#whats-only-tested).
+
+## Terms
+
+- The *book* is all the live orders, and the *view* is the best levels that you've been sent.
+- An *event* is one or more messages that the exchange means to take effect together. A *snapshot*
+  is an event that gives the entire book.
+- A message is *taken* when the program accepts it as the next in the feed. One that's repeated or
+  too late is *ignored*.
+- An event is *whole* if the program knows that it has taken all of its messages. At the start of
+  the feed, or just after a break in it such as a gap, it can know that only of a snapshot.
+- The view is *stale* while the program can't be sure of the book, and otherwise it's *live*. Only
+  a whole snapshot makes it live.
+- A whole event's trades are *held* until the next publication, which can't come while the view is
+  stale. The trades of any other event are *dropped*.
 
 ## Input
 
@@ -55,10 +107,54 @@ message, and `more` the others.
 | `fill ID PRICE QUANTITY` | A trade at PRICE, which takes QUANTITY off the order. |
 | `cancel ID` | The order is gone. |
 | `trade PRICE QUANTITY` | A trade with no visible order. |
-| `heartbeat` | Only moves time on, which closes a slice on a quiet feed. |
+| `heartbeat` | Changes no order. Its time can close a slice on a quiet feed. |
 
 An id is a whole number of up to 64 bits, and a quantity is a whole number above 0. A price is
 exact, with up to 9 decimal places, and lies within about 9.2 billion either side of zero.
+
+## Output
+
+The view starts out stale and empty. Apply the lines in order, and use the view at each `publish`.
+
+| Line | Meaning |
+|-|-|
+| `live` | The view is no longer stale. This publication has all of its levels. |
+| `trade SEQUENCE TIME PRICE QUANTITY` | One trade, with its own message's number and time. |
+| `bid PRICE TOTAL`, `ask PRICE TOTAL` | The level's new total. With 0, remove it: it has emptied, or is no longer among the best. |
+| `publish SEQUENCE TIME` | The view is now exact, as of that message. |
+| `stale SEQUENCE TIME REASON` | Forget every level. Trades near this message may have been lost. |
+
+A publication has its trades, then its bids, then its asks, with the best price first. Prices have
+no trailing zeros. SEQUENCE is written as in the input, without leading zeros, and as a plain number
+in session 0.
+
+| REASON | Meaning |
+|-|-|
+| `gap` | A sequence number is missing. |
+| `restart` | The exchange has begun a higher session. |
+| `ambiguous` | A message was ignored, but could be from a restart that didn't raise the session. |
+| `no_snapshot` | The feed began without a snapshot. |
+| `unfinished_event` | A snapshot cut into an event. |
+| `unknown_order`, `duplicate_order`, `overfill` | An event contradicts the book. |
+
+### Warnings and exit codes
+
+When the input ends, standard error has whichever of these lines apply, in this order. A count of 0
+is left out, and none of them changes the exit code.
+
+    toplevels: messages ignored as repeated or late: 2
+    toplevels: the input ended inside an event, which wasn't published
+    toplevels: the input ended while stale, with trades unpublished: 3
+    toplevels: late messages put back in order: 1
+    toplevels: trades dropped from incomplete events: 1
+
+Each `fill` or `trade` that's taken is either published or counted there. The unpublished trades
+were still held, since no snapshot came. The dropped ones include those of an event that was
+unfinished when the input ended.
+
+The exit code is 0 even if there were gaps. It's 1 if some lines couldn't be read, each of which is
+reported and skipped, 2 for a wrong option or unreadable input, and 3 if output was lost. If the
+reader closes the pipe, it's 141.
 
 ## Restarts, gaps and repeats
 
@@ -69,7 +165,8 @@ Only the session and the number decide whether a message is taken. Its time neve
   `--wait`, it waits first, as below.
 - Every other message is ignored: it's counted, and never used.
 
-An ignored message makes the view stale, as `ambiguous`, in just three cases:
+An ignored message closes no slice. It's compared only with messages that were taken, and makes the
+view stale, as `ambiguous`, in just three cases:
 
 - Its time is later than that of every message taken, in any session.
 - It has the last message's session and number, but differs.
@@ -80,11 +177,6 @@ An ignored message makes the view stale, as `ambiguous`, in just three cases:
 next message taken begins a whole event only if it's a snapshot. That message still brings its own
 reason, if it has one.
 
-**Raise the session whenever the exchange restarts.** A restart that doesn't raise the session is
-never followed, and may go unseen. Its messages are ignored until their numbers pass the last one
-taken. If none of them was `ambiguous`, the later ones may then be applied to the old book, and
-wrong levels published.
-
 ## Waiting for late messages
 
 With a `--wait` above `0s`, a message that would be a `gap` waits instead, and does nothing until
@@ -92,7 +184,7 @@ it's taken. Whenever a message is taken, so are the waiting ones that follow on 
 other rules apply to messages in the order that they're taken.
 
 To give up is to take the lowest-numbered waiting message, as a `gap`. The numbers that it skips are
-ignored if they come later. The tool gives up:
+ignored if they come later. The program gives up:
 
 - After a message has been taken or set waiting, for as long as more than `--max-waiting` messages
   wait, or any waiting message's time is `--wait` or more before that one's.
@@ -111,7 +203,19 @@ above the number of messages that can come in that time. If B runs 2 ms behind:
 
     tmp/toplevels examples/merged.txt --wait 5ms
 
-Line A has lost message 3, and B supplies it:
+That file holds:
+
+    # Line A, which has lost message 3.
+    1 0 snapshot more
+    2 0 add 1 buy 100 10 end
+    4 1500000 fill 1 100 4 end
+    # Line B, 2 ms behind.
+    1 0 snapshot more
+    2 0 add 1 buy 100 10 end
+    3 1000000 add 2 sell 100.5 20 end
+    4 1500000 fill 1 100 4 end
+
+B supplies the message that A lost, so there's no gap:
 
     live
     trade 4 1500000 100 4
@@ -127,14 +231,6 @@ Standard error ends with:
 The last line counts the messages that weren't ignored, and arrived while a higher number of their
 session was waiting. It's left out if there were none. If a longer wait raises it on a recorded day,
 the shorter one was giving up on messages that did come.
-
-### Limits
-
-- **On a silent feed no wait ends.** Only the feed's own clock counts, so the view stays as it was
-  last published, with no `stale` line, until more messages come. Heartbeats keep that clock moving.
-- **A message that's overtaken at the start of a session isn't recovered.** The feed's first message
-  and a `restart` never wait, so any lower number that comes after one is ignored. So is the rest of
-  the old session.
 
 ## Prompt trades
 
@@ -155,50 +251,6 @@ Three things still delay a trade:
   as a snapshot has brought the book back.
 - **It's waiting for a missing number,** with `--wait`. It comes when it's taken.
 
-## What depth costs
-
-After a `snapshot`, `add`, `amend`, `fill` or `cancel`, the next publication that's due compares all
-the best levels, even if none turns out to have changed. That takes 5 to 10 ns a level, or up to
-0.1 ms with 5,000 a side. It happens at most once for each slice or prompt trade, or with
-`--slice 0s` for each event. While only `heartbeat` and `trade` messages come, depth costs nothing.
-
-## Output
-
-The view starts out stale and empty. Apply the lines in order, and use the view at each `publish`.
-
-| Line | Meaning |
-|-|-|
-| `live` | The view is no longer stale. This publication has all of its levels. |
-| `trade SEQUENCE TIME PRICE QUANTITY` | One trade, with its own message's number and time. |
-| `bid PRICE TOTAL`, `ask PRICE TOTAL` | The level's new total. With 0, remove it: it has emptied, or is no longer among the best. |
-| `publish SEQUENCE TIME` | The view is now exact, as of that message. |
-| `stale SEQUENCE TIME REASON` | Forget every level. Trades near this message may have been lost. |
-
-SEQUENCE is written as in the input, without leading zeros, and as a plain number in session 0.
-
-REASON is `gap`, `restart` or `ambiguous`, as above, `no_snapshot` (the feed began without one) or
-`unfinished_event` (a snapshot cut into one). If an event contradicts the book, it's
-`unknown_order`, `duplicate_order` or `overfill`.
-
-Trades from whole events that arrive while the view is stale are held, and follow the next `live`.
-Those of any other event are dropped, including one that's unfinished when the input ends. Each
-`fill` or `trade` that's taken is either published, or counted in one of these lines on standard
-error:
-
-    toplevels: the input ended while stale, with trades unpublished: 3
-    toplevels: trades dropped from incomplete events: 1
-
-Each is left out at 0, and the count of dropped trades comes after all the other counts.
-
-From any input, however busy, a publication or a `stale` line reaches a ready reader within about
-10 ms of being due. What one line of input brings is written once all of that line's work is done.
-That takes longer if it ends a huge event, or brings out a great many waiting messages or held
-trades: up to about 40 ms for each 100,000.
-
-The exit code is 0 even if there were gaps. It's 1 if some lines couldn't be read, each of which is
-reported and skipped, 2 for a wrong option or unreadable input, and 3 if output was lost. If the
-reader closes the pipe, it's 141.
-
 ## Stopping it
 
 Ctrl-C (SIGINT), SIGTERM or SIGHUP acts as if the input had ended after the last whole line handled,
@@ -210,6 +262,48 @@ a further Ctrl-C, the program ends at once, and its output may be cut in mid-lin
 
 In a pipeline, Ctrl-C stops the reader too. To let it have the last publication, signal only this
 program.
+
+## Speed
+
+With the default options, a feed of 10 million messages ran at about 2 million a second. With a
+million messages waiting, in rising, falling or shuffled order, the slowest run took about 2
+seconds.
+
+From any input, however busy, a publication or a `stale` line reaches a ready reader within about
+10 ms of being due. What one line of input brings is written once all of that line's work is done.
+That takes longer if it ends a huge event, or brings out a great many waiting messages or held
+trades: up to about 40 ms for each 100,000.
+
+After a `snapshot`, `add`, `amend`, `fill` or `cancel`, the next publication that's due compares all
+the best levels, even if none turns out to have changed. That takes 5 to 10 ns a level, or up to
+0.1 ms with 5,000 a side. It happens at most once for each slice or prompt trade, or with
+`--slice 0s` for each event. While only `heartbeat` and `trade` messages come, depth costs nothing.
+
+## Limits
+
+- **Raise the session whenever the exchange restarts.** A restart that doesn't raise it is never
+  followed, and may go unseen. Its messages are ignored until their numbers pass the last one taken.
+  If none of them was `ambiguous`, the later ones may then be applied to the old book, and wrong
+  levels published.
+- One readable line with too high a session or number shuts out the real feed until that passes it.
+- An unreadable line leaves the view live until a later message shows the gap.
+- On a silent feed no wait ends. The view stays as it was last published, with no `stale` line,
+  until more messages come. Heartbeats keep the feed's clock moving.
+- A message that's overtaken at the start of a session isn't recovered. The feed's first message and
+  a `restart` never wait, so any lower number that comes after one is ignored. So is the rest of the
+  old session.
+- Where lines A and B differ, the first copy can be believed with no `stale` line, once a later
+  message has been taken.
+- After the clock goes back, an exact copy of an older snapshot can be `ambiguous`, and cost a
+  trade.
+- A held trade outlives its session, so today's first publication may have one of yesterday's. Check
+  each trade's own session or time.
+- A heartbeat's `end` or `more` counts like any other message's, so one that's sent in the middle of
+  an event has to say `more`.
+- A file is read only as far as it reached when it was opened. To follow one, pipe it in.
+- If standard output is a TCP socket and its reader resets it, the program ends as for a closed
+  pipe, with 141.
+- Only memory limits the number of orders, the size of a line or an event, and the held trades.
 
 ## What's proved
 
@@ -301,6 +395,9 @@ its book and cuts into events with a snapshot. Other tests know none of the rule
 message. They scramble several sessions, and check that each publication is true and that no trade
 comes twice.
 
-test/large.py checks the final levels and the number of trades on large, lossless feeds. With 10
-million messages, the default options handled about 2 million a second. test/waiting.py has a
-million messages wait, in rising, falling and shuffled order. The slowest took about 2 seconds.
+test/large.py checks the final levels and the number of trades on large, lossless feeds, and
+test/waiting.py has a million messages wait.
+
+To check all of this, run `stet prove --thorough` and then `stet test --thorough --scripts`. The
+claims are in the code, in src/. The tests of the whole command are in src/main.tests and
+src/end_to_end/, and the scripts in test/ try the built program.
